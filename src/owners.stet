@@ -1,0 +1,91 @@
+// The owners file, which says who reviews each path.
+import glob
+import smtp
+
+// A reviewer's address. It's in lower case, so that two spellings are one reviewer with one thread.
+pub type Reviewer = distinct Text where is_reviewer(it)
+
+fn is_reviewer(text: Str) -> Bool {
+  text == text.lower_ascii() and smtp.Address.parse(text) is not none
+}
+
+pub fn Reviewer.parse(text: Str) -> Reviewer? { Reviewer.of(text.lower_ascii()) }
+
+// One line of the file. With no reviewers, it leaves its paths unowned.
+pub type Rule { pattern: glob.Gitignore, pub readonly reviewers: List<Reviewer> }
+
+// A pattern matches a path if it names the file itself, or any folder above it.
+pub fn Rule.matches(self, path: Str) -> Bool { @pattern.ignores(path, false) }
+
+pub type Problem = bad_pattern(Text) | bad_address(Text)
+pub data InvalidLine { line_number: Int, problem: Problem }
+
+InvalidLine is Shown {
+  fn text(self) -> LogLine {
+    match @problem {
+      :bad_pattern(word) => "line {@line_number}: {word} isn't a valid pattern"
+      :bad_address(word) => "line {@line_number}: {word} isn't a mail address"
+    }
+  }
+}
+
+// One bad line fails the whole file. Skipping it could release its reviewers for good.
+pub fn parse(text: Str) -> List<Rule> {
+  var rules = List<Rule>()
+  for index, line in text.trim_prefix("\u{feff}").lines() {
+    content = line.trim_start()
+    if content.is_empty() or content.starts_with("#") { continue }
+    rule = parse_rule(content) catch problem {
+      fail InvalidLine { line_number: index + 1, problem }
+    }
+
+    rules.push(rule)
+  }
+
+  rules
+}
+
+fn parse_rule(line: Str) -> Rule {
+  end = pattern_end(line)
+  pattern = line[..end]
+
+  // parse_gitignore would take a malformed pattern as one that matches nothing.
+  if glob.GitPattern.parse(pattern) is none { fail Problem.bad_pattern(pattern) }
+
+  var reviewers = List<Reviewer>()
+  for word in line[end..].words() {
+    if word.starts_with("#") { break }
+    reviewers.push_unique(Reviewer.parse(word) else fail Problem.bad_address(word))
+  }
+
+  Rule { pattern: glob.parse_gitignore(pattern), reviewers }
+}
+
+// A pattern ends at the first blank that no backslash escapes.
+fn pattern_end(line: Str) -> Size {
+  var is_escaped = false
+  for at, byte in line.bytes {
+    if byte.is_space() and not is_escaped { return at }
+    is_escaped = byte == '\\' and not is_escaped
+  }
+
+  line.size
+}
+
+pub spec fn is_last_match(rules: [Rule], at: Int, path: Str) -> Bool {
+  0 <= at < rules.size
+    and rules[at].matches(path)
+    and every later in at + 1..rules.size { not rules[later].matches(path) }
+}
+
+// Returns the reviewers that the last matching pattern names.
+pub fn owners_of(rules: [Rule], path: Str) -> List<Reviewer> {
+  claim every at in 0..rules.size {
+    if is_last_match(rules, at, path) { result == rules[at].reviewers }
+  }
+
+  claim if (every rule in rules { not rule.matches(path) }) { result.is_empty() }
+
+  last = rules.last_where(rule => rule.matches(path)) else return []
+  last.reviewers
+}

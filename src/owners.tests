@@ -1,0 +1,52 @@
+fn owners(text: Str, path: Str) -> Text {
+  owners_of(parse(text), path).map(reviewer => Text(reviewer)).join(" ")
+}
+
+fn matches(pattern: Str, path: Str) -> Bool { owners("{pattern} ann@x.test", path) != "" }
+
+test "the last matching pattern wins, even if an earlier one is more specific" {
+  text = "* ann@x.test\n/src/db/schema.sql bob@x.test\n/src/ cy@x.test dee@x.test\n"
+  expect owners(text, "README.md") == "ann@x.test"
+  expect owners(text, "src/db/schema.sql") == "cy@x.test dee@x.test"
+}
+
+test "a path is unowned if nothing matches, or if its last pattern names nobody" {
+  expect owners("", "a") == ""
+  expect owners("*.c ann@x.test", "a.h") == ""
+  expect owners("* ann@x.test\nvendor/", "vendor/a.c") == ""
+}
+
+test "patterns are read as in a .gitignore file" {
+  expect matches("*.md", "docs/a.md") and not matches("*.md", "a.mdx")
+  expect matches("/a.md", "a.md") and not matches("/a.md", "docs/a.md")
+  expect matches("docs/", "lib/docs/a/b") and not matches("docs/", "docs")
+  expect matches("src/db", "src/db/a") and not matches("src/db", "lib/src/db/a")
+  expect matches("src/*.c", "src/a.c") and not matches("src/*.c", "src/db/a.c")
+  expect matches("src/**/*.c", "src/a.c") and matches("src/**/*.c", "src/db/old/a.c")
+  expect not matches("src", "src2/a") and not matches("src", "SRC/a")
+  expect matches(`my\ notes/`, "my notes/a") and matches(`\#a`, "#a")
+  expect matches(`a\\`, `a\`) and matches(`a\ `, "a ")
+}
+
+test "comments, blank lines, tabs, CR LF and a byte-order mark are allowed" {
+  text = "\u{feff}*\tann@x.test # not bob@x.test\r\n\r\n  # * cy@x.test\r\n"
+  expect owners(text, "a") == "ann@x.test"
+}
+
+test "two spellings of an address are one reviewer" {
+  expect owners("* Ann@X.test ann@x.test", "a") == "ann@x.test"
+}
+
+test "a bad line is refused, with its number" {
+  expect parse("# owners\n* ann") fails InvalidLine { line_number: 2, problem: :bad_address("ann") }
+  expect parse("* ann@x.test, bob@x.test") fails InvalidLine { problem: :bad_address(_), .. }
+  expect parse("{each("!a", "[a", "[[:nope:]]")} ann@x.test") fails InvalidLine {
+    problem: :bad_pattern(_),
+    ..,
+  }
+}
+
+test "no text makes the parser panic" (text: Text, path: Text) {
+  rules = parse(text) catch _ { return }
+  _ = owners_of(rules, path)
+}
