@@ -1,0 +1,111 @@
+// Decides what one run sends, from the owners, the changed files and the change's earlier messages.
+import ./changed_files { FilePath }
+import ./owners { Reviewer, Rule, owners_of }
+
+pub type Kind = request | release
+
+// An earlier message about this change. A history lists them in the order they were sent.
+pub data Sent { to: Reviewer, kind: Kind, id: Text }
+
+// A message to send. `first_id` is the message that began its thread, unless this one does.
+pub data Letter { to: Reviewer, kind: Kind, files: List<FilePath>, first_id: Text? }
+
+pub data RoutedFile { path: FilePath, owners: List<Reviewer> }
+
+// A file in `unowned` has no owners, or only ones who have been released.
+pub data Plan { letters: List<Letter>, unowned: List<RoutedFile> }
+
+spec fn owns(rules: [Rule], reviewer: Reviewer, path: FilePath) -> Bool {
+  owners_of(rules, Text(path)).has(reviewer)
+}
+
+spec fn was_released(history: [Sent], reviewer: Reviewer) -> Bool {
+  any sent in history { sent.to == reviewer and sent.kind is :release }
+}
+
+spec fn refers_to_first(letter: Letter, history: [Sent]) -> Bool {
+  id = letter.first_id else return every sent in history { sent.to != letter.to }
+  any at in 0..history.size {
+    history[at].to == letter.to
+      and history[at].id == id
+      and every earlier in 0..at { history[earlier].to != letter.to }
+  }
+}
+
+pub fn plan(rules: [Rule], paths: [FilePath], history: [Sent]) -> Plan {
+  // A letter lists exactly the changed files that its reviewer owns.
+  claim every letter in result.letters {
+    every path: FilePath {
+      letter.files.has(path) == (paths.has(path) and owns(rules, letter.to, path))
+    }
+  }
+
+  // Every changed file is listed for someone or else reported as unowned, and never both.
+  claim every path in paths {
+    (any letter in result.letters { letter.files.has(path) })
+      != (any file in result.unowned { file.path == path })
+  }
+
+  // Letters go to the owners and to those with a thread, apart from anyone who's been released.
+  claim every reviewer: Reviewer {
+    (any letter in result.letters { letter.to == reviewer })
+      == (not was_released(history, reviewer)
+        and ((any path in paths { owns(rules, reviewer, path) })
+          or (any sent in history { sent.to == reviewer })))
+  }
+
+  // Nobody gets two.
+  claim every i in 0..result.letters.size {
+    every j in 0..i { result.letters[i].to != result.letters[j].to }
+  }
+
+  // A letter is a release just when its reviewer has no files left.
+  claim every letter in result.letters { (letter.kind is :release) == letter.files.is_empty() }
+
+  // A letter refers to the first message that its reviewer was sent, if there was one.
+  claim every letter in result.letters { refers_to_first(letter, history) }
+
+  // Nobody is released from a review that they were never asked for.
+  claim every letter in result.letters { letter.kind is :request or letter.first_id is not none }
+
+  files = paths.map(path => RoutedFile { path, owners: owners_of(rules, Text(path)) })
+  reviewers = active_reviewers(files, history)
+  Plan {
+    letters: reviewers.map(reviewer => letter_for(reviewer, files, history)),
+    unowned: files.filter(file => not file.owners.any(owner => reviewers.has(owner))),
+  }
+}
+
+// Returns everyone who owns one of the files or has a thread, and hasn't been released.
+fn active_reviewers(files: [RoutedFile], history: [Sent]) -> List<Reviewer> {
+  claim every reviewer: Reviewer {
+    result.has(reviewer)
+      == (not was_released(history, reviewer)
+        and ((any file in files { file.owners.has(reviewer) })
+          or (any sent in history { sent.to == reviewer })))
+  }
+
+  claim every i in 0..result.size {
+    every j in 0..i { result[i] != result[j] }
+  }
+
+  everyone = Set.of(files.flat_map(file => file.owners) + history.map(sent => sent.to))
+  everyone.keys().filter(reviewer => {
+    not history.any(sent => sent.to == reviewer and sent.kind is :release)
+  })
+}
+
+fn letter_for(to: Reviewer, files: [RoutedFile], history: [Sent]) -> Letter {
+  claim result.to == to
+  claim every path: FilePath {
+    result.files.has(path) == any file in files { file.path == path and file.owners.has(to) }
+  }
+
+  owned = files.filter(file => file.owners.has(to)).map(file => file.path)
+  Letter {
+    to,
+    kind: if owned.is_empty() { :release } else { :request },
+    files: owned,
+    first_id: history.first_where(sent => sent.to == to)?.id,
+  }
+}
