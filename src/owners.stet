@@ -11,6 +11,10 @@ fn is_reviewer(text: Str) -> Bool {
 
 pub fn Reviewer.parse(text: Str) -> Reviewer? { Reviewer.of(text.lower_ascii()) }
 
+pub fn Reviewer.address(self) -> smtp.Address {
+  smtp.Address.parse(Text(self)) else panic("a Reviewer is a valid address")
+}
+
 // One line of the file. With no reviewers, it leaves its paths unowned.
 pub type Rule { pattern: glob.Gitignore, pub readonly reviewers: List<Reviewer> }
 

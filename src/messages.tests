@@ -1,0 +1,71 @@
+import ./changed_files { FilePath }
+
+fn ann() -> Reviewer {
+  Reviewer.parse("ann@x.test") else panic("the address is valid")
+}
+
+fn written(name: ChangeName, letter: Letter) -> Text {
+  author = smtp.Address.parse("me@x.test") else panic("the address is valid")
+  compose(Change { name, author }, letter, Moment.epoch(), "unique-id")
+}
+
+fn request(files: List<FilePath>, first_id: Text? = none) -> Letter {
+  Letter { to: ann(), kind: :request, files, first_id }
+}
+
+fn field(message: Str, name: Str) -> Text? { mime.Headers.parse(message).get_text(name) }
+
+fn text_of(message: Str) -> Text {
+  (root, _) = mime.parse(message, mime.Limits {})
+  root.text_lossy()
+}
+
+test "a first request lists the files, and refers to nothing" {
+  message = written("fix-login", request([FilePath.parse("a.c"), FilePath.parse("db/café.c")]))
+  expect field(message, "From") == "me@x.test" and field(message, "To") == "ann@x.test"
+  expect field(message, "Subject") == "[review] fix-login"
+  expect field(message, "In-Reply-To") is none and field(message, "References") is none
+  expect text_of(message) == "Please review your files in fix-login:\n\n  a.c\n  db/café.c\n"
+}
+
+test "a later message is a reply to the first" {
+  letter = Letter { ..request([], "first@x.test"), kind: each(Kind.all) }
+  message = written("fix-login", letter)
+  expect field(message, "Subject") == "Re: [review] fix-login"
+  expect field(message, each("In-Reply-To", "References")) == "<first@x.test>"
+  expect text_of(message).contains("you're released") == (letter.kind is :release)
+}
+
+test "whatever the files are called, the message lists each on a line of its own" (
+  names: List<Text>,
+) {
+  files = names.filter_map(name => FilePath.parse(name) catch _ { none })
+  lines = text_of(written("fix", request(files))).lines()[2..].map(line => Text(line[2..]))
+  expect changed_files.parse_list(lines.join("\n")) == files
+}
+
+fn check_recognized(name: ChangeName, kind: Kind) {
+  message = written(name, Letter { ..request([]), kind })
+  expect recognize(message, name) == Sent { to: ann(), kind, id: "unique-id@x.test" }
+  expect recognize(message, "{name}2") is none
+}
+
+test "a message is recognized, whatever its change is called" (name: ChangeName, kind: Kind) {
+  check_recognized(name, kind)
+}
+
+test "a name that a header has to encode or fold is recognized" {
+  check_recognized(
+    each("a  b", "=?utf-8?q?a?=", "\u{a0}café\u{a0}", "x".repeat(2000), "word ".repeat(50) + "end"),
+    :request,
+  )
+}
+
+test "other mail is skipped, but a damaged message about the change is refused" {
+  expect recognize("Subject: Re: [review] fix\n\nX-Review-Change: fix\n", "fix") is none
+  lost = each("Message-ID", reviewer_field, kind_field)
+  expect recognize(
+    written("fix", request([])).replace(lost, "X-Lost"),
+    "fix",
+  ) fails DamagedMessage {}
+}
