@@ -1,0 +1,64 @@
+"""What the scripts share: a small SMTP relay on the loopback address, and a way to run the tool."""
+import email
+import email.policy
+import os
+import socketserver
+import subprocess
+import threading
+
+
+class Session(socketserver.StreamRequestHandler):
+    timeout = 60
+
+    def reply(self, line):
+        self.connection.sendall(line.encode() + b"\r\n")
+
+    def handle(self):
+        self.reply("220 ready")
+        while line := self.rfile.readline().decode().strip():
+            verb = line.split()[0]
+            if verb == "QUIT":
+                return
+            if verb == "DATA":
+                self.receive()
+            elif verb == "RCPT" and "nobody@" in line:
+                self.reply("550 5.1.1 no such user")
+            else:
+                self.reply("250 ok")
+
+    def receive(self):
+        self.reply("354 go on")
+        lines = []
+        while (line := self.rfile.readline()) != b".\r\n":
+            if not line:
+                return
+            lines.append(line.removeprefix(b".").replace(b"\r\n", b"\n"))
+        self.server.received.append(b"".join(lines))
+        self.reply("250 queued")
+
+
+class Relay(socketserver.ThreadingTCPServer):
+    """Keeps what it's sent in `received`. It stops when the script ends."""
+
+    daemon_threads = True
+
+    def __init__(self):
+        super().__init__(("127.0.0.1", 0), Session)
+        self.received = []
+        threading.Thread(target=self.serve_forever, daemon=True).start()
+
+    def inbox(self, address):
+        mails = [email.message_from_bytes(raw, policy=email.policy.default) for raw in self.received]
+        return [mail for mail in mails if mail["To"] == address]
+
+    def push(self, *arguments, input="", exit_code=0):
+        """Runs the built tool against this relay."""
+        address = f"localhost:{self.server_address[1]}"
+        command = [os.environ["PROGRAM"], "--from", "me@x.test", "--relay", address, *arguments]
+        result = subprocess.run(command, input=input, capture_output=True, text=True, timeout=120)
+        assert result.returncode == exit_code, result
+        return result
+
+
+def listed_files(mail):
+    return [line[2:] for line in mail.get_content().splitlines() if line.startswith("  ")]
