@@ -7,6 +7,7 @@ import settings
 import smtp
 import system
 import uuid
+import ./archive { Archive, mbox_path }
 import ./changed_files { FilePath }
 import ./messages { Change, ChangeName }
 import ./owners { Rule }
@@ -15,13 +16,14 @@ import ./relay { Relay, SendError }
 
 // Mails each reviewer the changed files that they own.
 data Options {
-  change: ChangeName,  // the change's name, which has to be the same in each rerun
-  files: List<Text>,   // every file that it changes, from the top of the project
-  // read more files from LIST, one on each line
-  files_from: cli.FileOrDash?,
-  from: Text,             // your mail address
-  owners: cli.File?,      // the owners file (default: OWNERS)
-  relay: settings.Peer?,  // the SMTP relay (default: localhost:25)
+  change: ChangeName,           // the change's name, the same in each rerun
+  files: List<Text>,            // all of its files, from the top of the project
+  files_from: cli.FileOrDash?,  // read more files, one on each line
+  from: Text,                   // your mail address
+  owners: cli.File?,            // the owners file (default: OWNERS)
+  archive: cli.File?,           // the folder for sent.mbox (default: .review-mail)
+  relay: settings.Peer?,        // the SMTP relay (default: localhost:25)
+  allow_empty: Bool,            // accept a change with no files, and release everyone
 }
 
 Options is cli.Cli {
@@ -29,6 +31,7 @@ Options is cli.Cli {
   files as "FILE"
   files_from as "--files-from LIST"
   from as "--from ADDRESS"
+  archive as "--archive DIR"
 }
 
 // Something that the user has to put right before anything can be sent.
@@ -76,10 +79,11 @@ fn letter_line(letter: Letter) -> Text {
 fn warn(message: Str) { Log.line("review-mail: {system.unquoted_line(message)}") }
 
 // Returns whether they were all sent. One reviewer's bad address doesn't hold up the others.
-fn send_letters(relay: Relay, change: Change, letters: [Letter]) -> Bool {
+fn send_letters(relay: Relay, edit archive: Archive, change: Change, letters: [Letter]) -> Bool {
   var is_complete = true
   for index, letter in letters {
-    message = messages.compose(change, letter, Clock.now(), "{uuid.v4(Random.bytes(16))}")
+    now = Clock.now()
+    message = messages.compose(change, letter, now, "{uuid.v4(Random.bytes(16))}")
     relay.begin(change.author, letter.to.address()).finish(message) catch e {
       warn("{letter.kind} to {letter.to}: {e.reason}")
       is_complete = false
@@ -88,6 +92,7 @@ fn send_letters(relay: Relay, change: Change, letters: [Letter]) -> Bool {
       break
     }
 
+    archive.add(change.author, now, message)
     Console.print(letter_line(letter))
   }
 
@@ -100,11 +105,22 @@ fn run(options: Options) -> u8 {
   change = Change { name: options.change, author }
   rules = read_rules(options.owners?.path() else "OWNERS")
   paths = read_paths(options.files, options.files_from)
-  relay = open_relay(options.relay)
 
-  plan = planning.plan(rules, paths, [])
+  // A command that fails in a pipe gives an empty list too, and a release can't be taken back.
+  if paths.is_empty() and not options.allow_empty {
+    fail InvalidInput { message: "no files were given (to release everyone, pass --allow-empty)" }
+  }
+
+  relay = open_relay(options.relay)
+  folder: Path = options.archive?.path() else ".review-mail"
+  var archive = Archive.open(folder) catch e { fail InvalidInput { message: "{e.unquoted()}" } }
+  history = archive.history(change.name) catch e {
+    fail InvalidInput { message: "{mbox_path(folder).display()}: {e}" }
+  }
+
+  plan = planning.plan(rules, paths, history)
   for file in plan.unowned { Console.print(unowned_line(file)) }
-  if send_letters(relay, change, plan.letters) { 0 } else { exit_not_sent }
+  if send_letters(relay, edit archive, change, plan.letters) { 0 } else { exit_not_sent }
 }
 
 fn main() -> u8 {

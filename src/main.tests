@@ -1,8 +1,13 @@
 // These tests run the real main on a simulated machine, with a fake relay.
+import tasks
+import extra/mbox
+import extra/mime
 import server/scenarios {
-  Checkpoint, CommandResult, OutgoingCall, checkpoint, mail_relay_address, run_command, set_peer,
-  write_file,
+  read_file, Checkpoint, CommandResult, OutgoingCall, checkpoint, mail_relay_address, run_command,
+  set_peer, write_file,
 }
+
+const archive_file = ".review-mail/sent.mbox"
 
 const owners_text = """
   *.c   ann@x.test
@@ -26,6 +31,28 @@ fn inbox(since: Checkpoint, name: Str) -> List<OutgoingCall> {
 
 fn listed_files(mail: OutgoingCall) -> List<Text> {
   mail.body.lines().filter_map(line => line.strip_prefix("  ").map(name => Text(name)))
+}
+
+fn is_release(mail: OutgoingCall) -> Bool { mail.body.contains("you're released") }
+
+// Checks that the first message starts a thread, and that all the others are replies to it.
+fn check_thread(mails: [OutgoingCall]) {
+  first = mails.first() else return
+  expect not first.contains("In-Reply-To") and not is_release(first)
+  for mail in mails[1..] {
+    expect mail.header("in-reply-to") == first.header("message-id")
+    expect mail.header("references") == first.header("message-id")
+  }
+}
+
+fn archived_ids() -> List<Text> {
+  mbox.parse(read_file(archive_file) else "").map(message => {
+    mime.Headers.parse(message.bytes).get_text("message-id") else panic("each message has an id")
+  })
+}
+
+fn mailed_ids(since: Checkpoint) -> List<Text> {
+  since.outgoing_calls("MAIL").map(mail => mail.header("message-id"))
 }
 
 fn refusal(message: Str) -> CommandResult {
@@ -68,6 +95,9 @@ test "nothing is sent if any input is wrong" with scenarios {
       == refusal(`"../b.c" isn't the path of a file from the top of the project`)
     expect push("fix a.c --from me")
       == refusal("--from has to be a mail address, such as ann@example.com")
+    expect push("fix --files-from -")
+      == refusal("no files were given (to release everyone, pass --allow-empty)")
+    expect push("fix a.c --archive OWNERS").exit_code == 2
     expect push("fix a.c --files-from none").exit_code == 2
     expect push("'' a.c").exit_code == 2
     expect since.outgoing_calls("MAIL").is_empty()
@@ -90,5 +120,75 @@ test "after a refusal, the other reviewers are still tried" with scenarios {
     result = push("fix a.c b.sql")
     expect result.exit_code == 1 and result.stdout == ""
     expect result.stderr.lines().map(line => line.contains("550")) == [true, true]
+    expect archived_ids().is_empty()
+  })
+}
+
+test "reruns continue each thread, and a dropped reviewer is released for good" with scenarios {
+  with_tool(since => {
+    expect push("fix a.c b.sql").exit_code == 0
+    expect push("fix a.c c.c")
+      == CommandResult { stdout: "request: ann@x.test (2 files)\nrelease: cy@x.test\n" }
+    expect push("fix c.c") == CommandResult { stdout: "request: ann@x.test (1 file)\n" }
+    expect push("fix c.c b.sql") == CommandResult {
+      stdout: "unowned: b.sql (already released: cy@x.test)\nrequest: ann@x.test (1 file)\n",
+    }
+
+    expect inbox(since, "ann").map(listed_files) == [["a.c"], ["a.c", "c.c"], ["c.c"], ["c.c"]]
+    expect inbox(since, "cy").map(is_release) == [false, true]
+    for name in ["ann", "cy"] { check_thread(inbox(since, name)) }
+    expect archived_ids() == mailed_ids(since)
+  })
+}
+
+test "a change to the owners file can drop a reviewer, but a new spelling can't" with scenarios {
+  with_tool(_ => {
+    expect push("fix a.c b.sql").exit_code == 0
+    write_file("OWNERS", "* Ann@X.test")
+    expect push("fix a.c b.sql").stdout == "request: ann@x.test (2 files)\nrelease: cy@x.test\n"
+  })
+}
+
+test "a release that the relay refused is sent by the next run" with scenarios {
+  with_tool(since => {
+    expect push("fix a.c").exit_code == 0
+    set_peer("smtp", each(:down, :status(451), :status(550)))
+    expect push("fix --allow-empty").exit_code == 1
+    set_peer("smtp", :ok)
+    expect push("fix --allow-empty") == CommandResult { stdout: "release: ann@x.test\n" }
+    expect archived_ids()
+      == [inbox(since, "ann")[0].header("message-id"), mailed_ids(since).last() else ""]
+  })
+}
+
+test "two runs at once start one thread, and send one release" with scenarios {
+  with_tool(since => {
+    expect push("fix b.sql").exit_code == 0
+    results = simulate(only: [], () => tasks.map_index(2, _ => push("fix a.c")))
+    expect results.all(result => result.exit_code == 0)
+    expect inbox(since, "ann").size == 2 and inbox(since, "cy").map(is_release) == [false, true]
+    check_thread(inbox(since, "ann"))
+    expect archived_ids() == mailed_ids(since)
+  })
+}
+
+test "other mail in the archive is kept, even with no final line ending" with scenarios {
+  with_tool(since => {
+    reply = "From ann@x.test Thu Jan  7 08:00:00 2027\nMessage-ID: <reply@x.test>\n\nFine"
+    write_file(archive_file, reply)
+    for _ in 0..2 { expect push("fix a.c").exit_code == 0 }
+    check_thread(inbox(since, "ann"))
+    expect archived_ids() == ["<reply@x.test>"] + mailed_ids(since)
+    expect read_file(archive_file) is some(text) and text.starts_with(reply)
+  })
+}
+
+test "an archive that can't be understood stops the run, and is left alone" with scenarios {
+  with_tool(since => {
+    text = each("a list\n", "From me@x.test Thu Jan  7 08:00:00 2027\nX-Review-Change: fix\n\n")
+    write_file(archive_file, text)
+    result = push("fix a.c")
+    expect result.exit_code == 2 and result.stderr.starts_with("review-mail: {archive_file}: ")
+    expect mailed_ids(since).is_empty() and read_file(archive_file) == text
   })
 }

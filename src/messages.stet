@@ -63,6 +63,12 @@ fn body(name: Str, letter: Letter) -> Text {
 // A message says that it's about the change, but not what it was or who got it.
 pub data DamagedMessage {}
 
+DamagedMessage is Shown {
+  fn text(self) -> LogLine {
+    "a message about this change has a missing or damaged header"
+  }
+}
+
 // Returns none for a message about another change, or one that this tool didn't write.
 pub fn recognize(message: [u8], change_name: Str) -> Sent? {
   headers = mime.Headers.parse(message)
