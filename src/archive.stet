@@ -1,41 +1,141 @@
-// The mbox file that keeps every sent message. It's the only record of threads and releases.
+// The folder that keeps every sent message. It's the only record of threads and releases.
+//
+// Sending a message and archiving it can't be one step. So a message is held in pending.json from
+// just before the relay gets it until it's safely in sent.mbox, and the next run finishes the job
+// if this one can't.
 import io
-import smtp
+import json { Json }
 import system
 import extra/mbox
-import ./messages
+import ./messages { Outgoing }
 import ./planning { Sent }
 
-// While one run has the archive open, others wait, so no two can plan from the same history.
-pub unique type Archive { log: io.Appender }
+// `offset` is where the message's entry belongs in sent.mbox.
+data Pending { outgoing: Outgoing, offset: Size }
 
-pub fn mbox_path(folder: Path) -> Path { "{folder}/sent.mbox" }
+Pending is Json { is_saved = true }
+
+// One of the folder's files has something in it that this tool can't have written.
+pub data Damaged { file: Text, reason: Text }
+
+Damaged is Shown {
+  fn text(self) -> LogLine { system.unquoted_line("{@file}: {@reason}") }
+}
+
+// While one run has the archive open, others wait, so no two can plan from the same history.
+pub unique type Archive { folder: Path, log: io.Appender }
+
+fn mbox_path(folder: Path) -> Path { "{folder}/sent.mbox" }
+fn pending_path(folder: Path) -> Path { "{folder}/pending.json" }
 
 pub fn Archive.open(folder: Path) -> Archive {
   io.make_folders(folder)
-  Archive { log: io.open_appender(mbox_path(folder)) }
+  Archive { folder, log: io.open_appender(mbox_path(folder)) }
 }
 
-// Returns the messages about one change, oldest first.
+// Returns the messages about one change, oldest first. A held message counts as sent, so the
+// caller has to see it through before sending any other.
 pub fn Archive.history(self, change_name: Str) -> List<Sent> {
+  read_history(@folder, @log.file, change_name)
+}
+
+fn read_history(folder: Path, file: io.File, change_name: Str) -> List<Sent> {
+  pending = read_pending(folder)
+  end = if pending is some(held) and ends_with_entry(file, held) {
+    held.offset
+  } else {
+    file.size()
+  }
+
   var reader = mbox.Reader.new(), at: Size = 0, history = List<Sent>()
   reader.max_message_bytes = system.no_limit  // Whatever was sent has to be read back.
-  while reader.next(() => @log.file.next_at(edit at)) is some(message) {
-    if messages.recognize(message.bytes, change_name) is some(sent) { history.push(sent) }
+  {
+    while reader.next(() => next_chunk(file, edit at, end)) is some(message) {
+      if messages.recognize(message.bytes, change_name) is some(sent) { history.push(sent) }
+    }
+
+    if pending is some(held) and messages.recognize(held.outgoing.text, change_name) is some(sent) {
+      history.push(sent)
+    }
+  } catch e {
+    if e is io.Error(cause) { fail cause }
+    fail Damaged { file: file.name, reason: "{e}" }
   }
 
   history
 }
 
-pub fn Archive.add(edit self, sender: smtp.Address, date: Moment, message: Str) {
-  var entry = List<u8>()
+fn next_chunk(file: io.File, edit at: Size, end: Size) -> List<u8>? {
+  if at >= end { return none }
+  left = end - at
+  var chunk = try file.next_at(edit at)
+  chunk.truncate(left)
+  chunk
+}
 
-  // An editor may have dropped the last line ending, and a message has to start on a new line.
-  if @log.size > 0 and @log.file.read_exact(@log.size - 1, 1) != "\n".bytes { entry.extend("\n\n") }
+fn read_pending(folder: Path) -> Pending? {
+  path = pending_path(folder)
+  saved = io.read(path) catch io.Error { reason: :missing, .. } { return none }
+  json.decode_saved<Pending>(saved) catch e { fail Damaged { file: path.display(), reason: "{e}" } }
+}
+
+fn mbox_entry(outgoing: Outgoing) -> List<u8> {
+  var entry = List<u8>()
+  bytes = copy outgoing.text.bytes
   mbox.write(
-    mbox.Message { bytes: copy message.bytes, sender: sender.as_str(), received_at: date },
+    mbox.Message { bytes, sender: Text(outgoing.sender), received_at: outgoing.date },
     edit entry,
   )
-  @log.add(entry)
-  @log.sync()
+  entry
 }
+
+// Returns whether the file ends with the held message's entry, or with what a crash left of it,
+// which may have zeros for what never reached the disk. It compares the bytes, and doesn't trust
+// the offset alone, since a mail program may have rewritten the file since.
+fn ends_with_entry(file: io.File, held: Pending) -> Bool {
+  entry = mbox_entry(held.outgoing)
+  size = file.size() - held.offset
+  if not 0 < size <= entry.size { return false }
+  tail = file.read_exact(held.offset, size) else return false
+  for at, byte in tail {
+    if byte != entry[at] and byte != 0 { return false }
+  }
+
+  true
+}
+
+// Returns the message that an earlier run left held, unless the relay is known to have taken it.
+// In that case, this finishes archiving it.
+pub fn Archive.recover(edit self) -> Outgoing? {
+  held = try read_pending(@folder)
+  if not ends_with_entry(@log.file, held) { return held.outgoing }
+
+  // An entry is only begun once the relay has confirmed. Even a whole one may not have been synced.
+  @log.cut_to(held.offset)
+  @add(held.outgoing)
+  none
+}
+
+// Saves a message that the relay is about to get.
+pub fn Archive.hold(edit self, outgoing: Outgoing) {
+  // An editor may have dropped the last line ending, and an entry has to start on a new line.
+  if @log.size > 0 and @log.file.read_exact(@log.size - 1, 1) != "\n".bytes {
+    @log.add("\n\n")
+    @log.sync()
+  }
+
+  io.save(pending_path(@folder), json.encode(Pending { outgoing, offset: @log.size }))
+}
+
+// Moves the held message into sent.mbox, once the relay has taken it.
+pub fn Archive.add(edit self, outgoing: Outgoing) {
+  claim before io.remove(_, _) { last io.Appender.sync returned _ }
+
+  @log.add(mbox_entry(outgoing))
+  @log.sync()
+  @discard_held()
+}
+
+pub fn Archive.discard_held(self) { io.remove(pending_path(@folder)) }
+
+pub fn Archive.held_file_name(self) -> Text { pending_path(@folder).display() }

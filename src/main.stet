@@ -4,15 +4,13 @@
 import cli
 import io
 import settings
-import smtp
-import system
-import uuid
-import ./archive { Archive, mbox_path }
+import ./archive { Archive }
 import ./changed_files { FilePath }
-import ./messages { Change, ChangeName }
+import ./delivery { send_letters, warn }
+import ./messages { Author, Change, ChangeName }
 import ./owners { Rule }
-import ./planning { Letter, RoutedFile }
-import ./relay { Relay, SendError }
+import ./planning { RoutedFile }
+import ./relay { Relay }
 
 // Mails each reviewer the changed files that they own.
 data Options {
@@ -69,38 +67,8 @@ fn unowned_line(file: RoutedFile) -> Text {
   "{line} (already released: {file.owners.map(owner => Text(owner)).join(", ")})"
 }
 
-fn letter_line(letter: Letter) -> Text {
-  match letter.kind {
-    :request => "request: {letter.to} ({letter.files.size.with_noun("file", "files")})"
-    :release => "release: {letter.to}"
-  }
-}
-
-fn warn(message: Str) { Log.line("review-mail: {system.unquoted_line(message)}") }
-
-// Returns whether they were all sent. One reviewer's bad address doesn't hold up the others.
-fn send_letters(relay: Relay, edit archive: Archive, change: Change, letters: [Letter]) -> Bool {
-  var is_complete = true
-  for index, letter in letters {
-    now = Clock.now()
-    message = messages.compose(change, letter, now, "{uuid.v4(Random.bytes(16))}")
-    relay.begin(change.author, letter.to.address()).finish(message) catch e {
-      warn("{letter.kind} to {letter.to}: {e.reason}")
-      is_complete = false
-      if e.problem is :refused { continue }
-      for skipped in letters[index + 1..] { warn("{skipped.kind} to {skipped.to}: not tried") }
-      break
-    }
-
-    archive.add(change.author, now, message)
-    Console.print(letter_line(letter))
-  }
-
-  is_complete
-}
-
 fn run(options: Options) -> u8 {
-  author = smtp.Address.parse(options.from)
+  author = Author.of(options.from)
     else fail InvalidInput { message: "--from has to be a mail address, such as ann@example.com" }
   change = Change { name: options.change, author }
   rules = read_rules(options.owners?.path() else "OWNERS")
@@ -114,9 +82,7 @@ fn run(options: Options) -> u8 {
   relay = open_relay(options.relay)
   folder: Path = options.archive?.path() else ".review-mail"
   var archive = Archive.open(folder) catch e { fail InvalidInput { message: "{e.unquoted()}" } }
-  history = archive.history(change.name) catch e {
-    fail InvalidInput { message: "{mbox_path(folder).display()}: {e}" }
-  }
+  history = archive.history(change.name) catch e { fail InvalidInput { message: "{e}" } }
 
   plan = planning.plan(rules, paths, history)
   for file in plan.unowned { Console.print(unowned_line(file)) }

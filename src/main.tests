@@ -3,11 +3,12 @@ import tasks
 import extra/mbox
 import extra/mime
 import server/scenarios {
-  read_file, Checkpoint, CommandResult, OutgoingCall, checkpoint, mail_relay_address, run_command,
-  set_peer, write_file,
+  power_loss, read_file, Checkpoint, CommandResult, OutgoingCall, checkpoint, mail_relay_address,
+  remove_file, run_command, set_disk_fault, set_peer, write_file,
 }
 
 const archive_file = ".review-mail/sent.mbox"
+const pending_file = ".review-mail/pending.json"
 
 const owners_text = """
   *.c   ann@x.test
@@ -190,5 +191,124 @@ test "an archive that can't be understood stops the run, and is left alone" with
     result = push("fix a.c")
     expect result.exit_code == 2 and result.stderr.starts_with("review-mail: {archive_file}: ")
     expect mailed_ids(since).is_empty() and read_file(archive_file) == text
+  })
+}
+
+// What a mailbox shows, which is one copy of each Message-ID. Any repeat has to be identical.
+fn mailbox(since: Checkpoint, name: Str) -> List<OutgoingCall> {
+  var shown = Map<Text, OutgoingCall>()
+  for mail in inbox(since, name) {
+    expect shown.get_or_insert(mail.header("message-id"), mail).text == mail.text
+  }
+
+  shown.values()
+}
+
+// Has the relay take the first message of a run, and hang up without confirming it.
+fn push_unconfirmed(arguments: Str) {
+  set_peer("smtp", :drop)
+  result = push(arguments)
+  expect result.exit_code == 1 and result.stderr.contains("it may have arrived")
+  set_peer("smtp", :ok)
+}
+
+test "an unconfirmed first request is repeated, and still begins the thread" with scenarios {
+  with_tool(since => {
+    push_unconfirmed("fix a.c b.sql")
+    expect push("fix b.sql") == CommandResult {
+      stdout: "resent: ann@x.test\nrequest: cy@x.test (1 file)\nrelease: ann@x.test\n",
+    }
+
+    expect mailbox(since, "ann").map(is_release) == [false, true]
+    check_thread(mailbox(since, "ann"))
+    expect archived_ids() == Set.of(mailed_ids(since)).keys() and read_file(pending_file) is none
+  })
+}
+
+test "an unconfirmed release is repeated by a run for any change, and stands" with scenarios {
+  with_tool(since => {
+    expect push("fix a.c").exit_code == 0
+    push_unconfirmed("fix --allow-empty")
+    expect push("other d.txt").stdout == "unowned: d.txt\nresent: ann@x.test\n"
+    expect push("fix a.c").stdout == "unowned: a.c (already released: ann@x.test)\n"
+    expect mailbox(since, "ann").map(is_release) == [false, true]
+  })
+}
+
+test "a repeat that's refused stays held, until the user gives up on it" with scenarios {
+  with_tool(since => {
+    push_unconfirmed("fix a.c")
+    set_peer("smtp", :status(550))
+    result = push("fix b.sql")
+    expect result.exit_code == 1 and result.stderr.contains("remove {pending_file}")
+    expect inbox(since, "cy").is_empty() and read_file(pending_file) is not none
+
+    set_peer("smtp", :ok)
+    remove_file(pending_file)
+    expect push("fix b.sql") == CommandResult { stdout: "request: cy@x.test (1 file)\n" }
+  })
+}
+
+test "recovery doesn't cut off what a mail program has added since" with scenarios {
+  with_tool(since => {
+    push_unconfirmed("fix a.c")
+    reply = "From ann@x.test Thu Jan  7 08:00:00 2027\nMessage-ID: <reply@x.test>\n\nFine\n\n"
+    write_file(archive_file, reply)
+    expect push("fix a.c").exit_code == 0
+    expect archived_ids() == ["<reply@x.test>"] + Set.of(mailed_ids(since)).keys()
+  })
+}
+
+test "a damaged pending file stops the run" with scenarios {
+  with_tool(since => {
+    write_file(pending_file, "[")
+    expect push("fix a.c").exit_code == 2 and mailed_ids(since).is_empty()
+  })
+}
+
+test "nothing is sent if it can't be saved first" with scenarios {
+  with_tool(since => {
+    expect push("fix a.c").exit_code == 0
+    set_disk_fault(:full)
+    expect push("fix a.c").exit_code == 1 and mailed_ids(since).size == 1
+  })
+}
+
+test "whatever fails, threads hold, and a dropped reviewer gets one release" with scenarios {
+  with_tool(since => {
+    is_first_run = each(true, false)
+    if not is_first_run { expect push("fix b.sql").exit_code == 0 }
+    _ = simulate(() => push("fix a.c"))
+    expect push("fix a.c").exit_code == 0
+    power_loss()
+    expect push("fix a.c").exit_code == 0
+
+    expect mailbox(since, "cy").map(is_release) == if is_first_run { [] } else { [false, true] }
+    for name in ["ann", "cy"] { check_thread(mailbox(since, name)) }
+    expect archived_ids() == Set.of(mailed_ids(since)).keys()
+  })
+}
+
+test "an entry that a crash cut short is finished, and its message isn't repeated" with scenarios {
+  with_tool(since => {
+    if each(false, true) { expect push("fix a.c").exit_code == 0 }
+    before = read_file(archive_file) else ""
+    push_unconfirmed("fix b.c")
+    held = read_file(pending_file) else panic("a message is held")
+    expect push("other d.txt").exit_code == 0
+    whole = read_file(archive_file) else panic("it has been archived")
+    mail_count = mailed_ids(since).size
+
+    entry = whole[before.size..]
+    torn = entry[..each(1, 60, entry.size - 1, entry.size)]
+    write_file(
+      archive_file,
+      before + if each(false, true) { "\u{0}".repeat(torn.size) } else { torn },
+    )
+    write_file(pending_file, held)
+    expect push("fix d.txt") == CommandResult { stdout: "unowned: d.txt\nrelease: ann@x.test\n" }
+    expect read_file(archive_file) is some(text) and text.starts_with(whole)
+    expect mailed_ids(since).size == mail_count + 1
+    expect archived_ids() == Set.of(mailed_ids(since)).keys()
   })
 }

@@ -11,15 +11,24 @@ fn is_change_name(text: Str) -> Bool {
   not text.is_empty() and text == text.trim() and not text.chars.any(c => c.is_unsafe_to_print())
 }
 
-pub data Change { name: ChangeName, author: smtp.Address }
+pub type Author = distinct Text where smtp.Address.parse(it) is not none
+
+pub fn Author.address(self) -> smtp.Address {
+  smtp.Address.parse(Text(self)) else panic("an Author is a valid address")
+}
+
+pub data Change { name: ChangeName, author: Author }
+
+// A message with its envelope. `text` is the whole of it, with LF line endings, as an mbox file
+// has.
+pub data Outgoing { sender: Author, to: Reviewer, date: Moment, text: Text }
 
 // Reruns find their threads by these fields, so existing archives depend on the names.
 const change_field = "X-Review-Change"
 const reviewer_field = "X-Review-Reviewer"
 const kind_field = "X-Review-Kind"
 
-// Returns the whole message, with LF line endings, as an mbox file has.
-pub fn compose(change: Change, letter: Letter, now: Moment, unique_id: Str) -> Text {
+pub fn compose(change: Change, letter: Letter, now: Moment, unique_id: Str) -> Outgoing {
   var headers: List<smtp.Header> = [
     smtp.Header { name: change_field, value: change.name },
     smtp.Header { name: reviewer_field, value: Text(letter.to) },
@@ -35,7 +44,7 @@ pub fn compose(change: Change, letter: Letter, now: Moment, unique_id: Str) -> T
   }
 
   mail = smtp.Mail {
-    sender: smtp.Mailbox { name: "", address: change.author },
+    sender: smtp.Mailbox { name: "", address: change.author.address() },
     to: [smtp.Mailbox { name: "", address: letter.to.address() }],
     subject,
     text: body(change.name, letter),
@@ -44,7 +53,7 @@ pub fn compose(change: Change, letter: Letter, now: Moment, unique_id: Str) -> T
 
   var message = ""
   mail.write(now, unique_id, edit message)
-  message.replace("\r\n", "\n")
+  Outgoing { sender: change.author, to: letter.to, date: now, text: message.replace("\r\n", "\n") }
 }
 
 fn body(name: Str, letter: Letter) -> Text {

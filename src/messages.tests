@@ -5,8 +5,8 @@ fn ann() -> Reviewer {
 }
 
 fn written(name: ChangeName, letter: Letter) -> Text {
-  author = smtp.Address.parse("me@x.test") else panic("the address is valid")
-  compose(Change { name, author }, letter, Moment.epoch(), "unique-id")
+  author = Author.of("me@x.test") else panic("the address is valid")
+  compose(Change { name, author }, letter, Moment.epoch(), "unique-id").text
 }
 
 fn request(files: List<FilePath>, first_id: Text? = none) -> Letter {
