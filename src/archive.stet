@@ -39,6 +39,13 @@ pub fn Archive.history(self, change_name: Str) -> List<Sent> {
   read_history(@folder, @log.file, change_name)
 }
 
+// Like `Archive.history`, but creates and changes nothing.
+pub fn peek_history(folder: Path, change_name: Str) -> List<Sent> {
+  file = io.open(mbox_path(folder)) catch io.Error { reason: :missing, .. } { return [] }
+  file.lock(shared: true)
+  read_history(folder, file, change_name)
+}
+
 fn read_history(folder: Path, file: io.File, change_name: Str) -> List<Sent> {
   pending = read_pending(folder)
   end = if pending is some(held) and ends_with_entry(file, held) {

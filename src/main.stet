@@ -4,9 +4,9 @@
 import cli
 import io
 import settings
-import ./archive { Archive }
+import ./archive { Archive, peek_history }
 import ./changed_files { FilePath }
-import ./delivery { send_letters, warn }
+import ./delivery { letter_line, send_letters, warn }
 import ./messages { Author, Change, ChangeName }
 import ./owners { Rule }
 import ./planning { RoutedFile }
@@ -22,6 +22,7 @@ data Options {
   archive: cli.File?,           // the folder for sent.mbox (default: .review-mail)
   relay: settings.Peer?,        // the SMTP relay (default: localhost:25)
   allow_empty: Bool,            // accept a change with no files, and release everyone
+  dry_run: Bool,                // print who would get what, and send nothing
 }
 
 Options is cli.Cli {
@@ -30,6 +31,7 @@ Options is cli.Cli {
   files_from as "--files-from LIST"
   from as "--from ADDRESS"
   archive as "--archive DIR"
+  dry_run as "-n --dry-run"
 }
 
 // Something that the user has to put right before anything can be sent.
@@ -68,6 +70,8 @@ fn unowned_line(file: RoutedFile) -> Text {
 }
 
 fn run(options: Options) -> u8 {
+  claim if options.dry_run { send never called }
+
   author = Author.of(options.from)
     else fail InvalidInput { message: "--from has to be a mail address, such as ann@example.com" }
   change = Change { name: options.change, author }
@@ -79,14 +83,36 @@ fn run(options: Options) -> u8 {
     fail InvalidInput { message: "no files were given (to release everyone, pass --allow-empty)" }
   }
 
-  relay = open_relay(options.relay)
   folder: Path = options.archive?.path() else ".review-mail"
-  var archive = Archive.open(folder) catch e { fail InvalidInput { message: "{e.unquoted()}" } }
-  history = archive.history(change.name) catch e { fail InvalidInput { message: "{e}" } }
+  if options.dry_run {
+    preview(folder, change, rules, paths)
+    return 0
+  }
 
+  relay = open_relay(options.relay)
+  if send(relay, folder, change, rules, paths) { 0 } else { exit_not_sent }
+}
+
+fn preview(folder: Path, change: Change, rules: [Rule], paths: [FilePath]) {
+  claim never uses network
+  claim never uses files except [files.read, io.File.lock]
+
+  history = peek_history(folder, change.name) catch e { fail InvalidInput { message: "{e}" } }
   plan = planning.plan(rules, paths, history)
   for file in plan.unowned { Console.print(unowned_line(file)) }
-  if send_letters(relay, edit archive, change, plan.letters) { 0 } else { exit_not_sent }
+  for letter in plan.letters {
+    Console.print("would send {letter_line(letter)}")
+    for path in letter.files { Console.print("  {path.listed()}") }
+  }
+}
+
+// Returns whether every message was sent.
+fn send(relay: Relay, folder: Path, change: Change, rules: [Rule], paths: [FilePath]) -> Bool {
+  var archive = Archive.open(folder) catch e { fail InvalidInput { message: "{e}" } }
+  history = archive.history(change.name) catch e { fail InvalidInput { message: "{e}" } }
+  plan = planning.plan(rules, paths, history)
+  for file in plan.unowned { Console.print(unowned_line(file)) }
+  send_letters(relay, edit archive, change, plan.letters)
 }
 
 fn main() -> u8 {

@@ -312,3 +312,19 @@ test "an entry that a crash cut short is finished, and its message isn't repeate
     expect archived_ids() == Set.of(mailed_ids(since)).keys()
   })
 }
+
+test "a dry run shows what would be sent, and changes nothing" with scenarios {
+  with_tool(since => {
+    expect push("-n fix a.c").stdout == "would send request: ann@x.test (1 file)\n  a.c\n"
+    expect read_file(archive_file) is none and mailed_ids(since).is_empty()
+
+    expect push("fix b.sql").exit_code == 0
+    push_unconfirmed("fix a.c b.sql")
+    before = (read_file(archive_file), read_file(pending_file), mailed_ids(since))
+    expect push("--dry-run fix d.txt") == CommandResult {
+      stdout: "unowned: d.txt\nwould send release: cy@x.test\nwould send release: ann@x.test\n",
+    }
+
+    expect (read_file(archive_file), read_file(pending_file), mailed_ids(since)) == before
+  })
+}
