@@ -10,7 +10,7 @@ import ./delivery { letter_line, send_letters, warn }
 import ./messages { Author, Change, ChangeName }
 import ./owners { Rule }
 import ./planning { RoutedFile }
-import ./relay { Relay }
+import ./relay { Login, Relay }
 
 // Mails each reviewer the changed files that they own.
 data Options {
@@ -59,8 +59,12 @@ fn read_paths(operands: [Text], list: cli.FileOrDash?) -> List<FilePath> {
   }
 }
 
-fn open_relay(address: settings.Peer?) -> Relay {
-  Relay.new(address else settings.parse_peer("localhost:25") else panic("the default is valid"))
+fn read_login() -> Login? {
+  match (settings.text("REVIEW_MAIL_USER"), settings.secret("REVIEW_MAIL_PASSWORD")) {
+    (some(user), some(password)) => Login { user: copy Str(user), password }
+    (none, none) => none
+    else => fail InvalidInput { message: "a login needs REVIEW_MAIL_USER and REVIEW_MAIL_PASSWORD" }
+  }
 }
 
 fn unowned_line(file: RoutedFile) -> Text {
@@ -89,7 +93,9 @@ fn run(options: Options) -> u8 {
     return 0
   }
 
-  relay = open_relay(options.relay)
+  address =
+    options.relay else settings.parse_peer("localhost:25") else panic("it's a valid address")
+  relay = Relay { address, login: read_login() }
   if send(relay, folder, change, rules, paths) { 0 } else { exit_not_sent }
 }
 

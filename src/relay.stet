@@ -4,6 +4,7 @@ import net
 import settings
 import smtp
 import tasks
+import tls
 
 const reply_timeout = 1m
 
@@ -14,9 +15,17 @@ const confirmation_timeout = 10m
 pub type Problem = unavailable | refused | unconfirmed
 pub data SendError { problem: Problem, reason: Text }
 
-pub type Relay { address: settings.Peer }
+pub data Login { user: Text, password: settings.Secret }
+pub data Relay { address: settings.Peer, login: Login? }
 
-pub fn Relay.new(address: settings.Peer) -> Relay { Relay { address } }
+// Only a relay on this machine that needs no password is spoken to in the clear.
+fn client_options(host: Str, port: Int, has_login: Bool) -> smtp.Options {
+  smtp.Options {
+    start_tls: if net.is_loopback(host) and not has_login { :never } else { :required },
+    implicit_tls: port == 465,
+    sign_in: if has_login { :password } else { :never },
+  }
+}
 
 // A connection on which the relay has agreed to take a message.
 pub unique type Transfer { connection: net.Conn, client: smtp.Client }
@@ -27,10 +36,11 @@ pub fn Relay.begin(self, sender: smtp.Address, to: smtp.Address) -> Transfer {
     fail SendError { problem: :unavailable, reason: "can't connect to {e.detail()}" }
   }
 
-  client = smtp.Client.new("[127.0.0.1]", sender, [to], smtp.Options { start_tls: :never })
+  options = client_options(@address.host, @address.port.number(), @login is not none)
+  client = smtp.Client.new("[127.0.0.1]", sender, [to], options)
     else panic("the host name is valid, and there's a recipient")
   var transfer = Transfer { connection, client }
-  step = transfer.exchange([], reply_timeout) catch e {
+  step = transfer.negotiate(self, options.implicit_tls) catch e {
     fail SendError { problem: :unavailable, reason: "{e.detail()}" }
   }
 
@@ -41,6 +51,32 @@ pub fn Relay.begin(self, sender: smtp.Address, to: smtp.Address) -> Transfer {
   }
 
   transfer
+}
+
+// Secures the connection, signs in and gives the envelope. Returns `send_body` or a failure.
+fn Transfer.negotiate(edit self, relay: Relay, is_tls_implicit: Bool) -> smtp.Step {
+  if is_tls_implicit { @secure(relay.address.host) }
+  var out = List<u8>()
+  loop {
+    var step = @exchange(out, reply_timeout)
+    out.clear()
+    if step is :start_tls {
+      @secure(relay.address.host)
+      step = @client.confirm_tls(edit out)
+    } else if step is :sign_in {
+      login = relay.login else panic("the client only signs in if there's a login")
+      step = @client.sign_in(login.user, login.password.expose(), edit out)
+    }
+
+    if step is not :need_input { return step }
+  }
+}
+
+fn Transfer.secure(self, host: net.Host) {
+  outcome = Tls.connect(@connection, host, [], none, none)
+  if outcome is not :secured {
+    fail error.other("TLS failed: {tls.describe_connect(outcome)}")
+  }
 }
 
 // Returns once the relay has confirmed that it took the message.
@@ -61,6 +97,8 @@ pub fn Transfer.finish(take self, message: Str) {
 
 fn Transfer.explain(self, failure: smtp.Failure) -> Text {
   match failure {
+    // The text of this reply may repeat the password.
+    :refused if @client.stage() is :sign_in => "the relay answered {@client.code} to the login"
     :refused => "the relay answered {@client.code} {@client.last_reply_text}"
     :malformed => "the relay's answer isn't SMTP"
     :no_tls => "the relay doesn't offer TLS"
@@ -87,4 +125,12 @@ fn Transfer.exchange(edit self, first: [u8], timeout: Duration) -> smtp.Step {
 
     step
   })
+}
+
+test "mail for another machine, and any password, needs TLS" {
+  expect client_options("localhost", 25, false).start_tls is :never
+  expect client_options("localhost", 25, true).start_tls is :required
+  expect client_options("mail.x.test", 587, each(false, true)).start_tls is :required
+  expect client_options("mail.x.test", 465, true).implicit_tls
+  expect not client_options("mail.x.test", 587, true).implicit_tls
 }

@@ -1,4 +1,5 @@
 """What the scripts share: a small SMTP relay on the loopback address, and a way to run the tool."""
+import base64
 import email
 import email.policy
 import os
@@ -15,12 +16,24 @@ class Session(socketserver.StreamRequestHandler):
 
     def handle(self):
         self.reply("220 ready")
+        offers_tls = self.server.tls is not None
         while line := self.rfile.readline().decode().strip():
             verb = line.split()[0]
             if verb == "QUIT":
                 return
             if verb == "DATA":
                 self.receive()
+            elif verb == "EHLO":
+                self.reply("250-hello\r\n250 " + ("STARTTLS" if offers_tls else "AUTH PLAIN"))
+            elif verb == "STARTTLS":
+                self.reply("220 go on")
+                self.connection = self.server.tls.wrap_socket(self.connection, server_side=True)
+                self.rfile = self.connection.makefile("rb")
+                offers_tls = False
+            elif verb == "AUTH":
+                _, user, password = base64.b64decode(line.split()[2]).decode().split("\0")
+                self.server.logins.append((user, password))
+                self.reply("235 welcome" if password == "right" else f"535 {password} is wrong")
             elif verb == "RCPT" and "nobody@" in line:
                 self.reply("550 5.1.1 no such user")
             else:
@@ -42,9 +55,11 @@ class Relay(socketserver.ThreadingTCPServer):
 
     daemon_threads = True
 
-    def __init__(self):
+    def __init__(self, tls=None):
         super().__init__(("127.0.0.1", 0), Session)
+        self.tls = tls
         self.received = []
+        self.logins = []
         threading.Thread(target=self.serve_forever, daemon=True).start()
 
     def inbox(self, address):
