@@ -17,3 +17,22 @@
 4. Once I own none of a change's files, I get exactly one release notice, and nothing more about
    that change.
 5. Every message that was sent is kept in the archive, and nothing that's there is ever lost.
+
+## Other rules
+- Addresses are compared and mailed in lower case. They have to be ASCII, with no display name.
+- An author who owns a changed file is mailed like any other reviewer.
+- A pattern that matches a folder covers all that's below it, so `docs/*` covers `docs/a/b`. Patterns
+  are case-sensitive, `\ ` is a space in one, and `!` isn't allowed at the start.
+- One bad line in the owners file, or one bad path, stops the run before anything is sent.
+- `./a` and `a` are one file, which is listed once, in the order given. A path can't be absolute, end
+  in a slash or contain `..` as a name. The file needn't exist, since the change may delete it.
+- A list may have names in git's quotes. A name with a control character, a quote, a backslash or
+  bytes that aren't UTF-8 is shown in those quotes.
+- A change is known by its exact name within one archive, whoever runs the tool. The name is one line
+  with no space at either end.
+- If the relay refuses one message, the others are still sent, and the refused one counts as never
+  sent. If it can't be used at all, or doesn't confirm a message, the rest aren't tried.
+- While an unconfirmed message can't be sent again, nothing else is sent from that archive. Removing
+  `pending.json` gives up on it. A dry run counts it as sent.
+- Runs that share an archive take turns. Other mail in the archive is kept and ignored, but a damaged
+  message about the change stops the run.
