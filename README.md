@@ -59,10 +59,11 @@ run's plan:
   hasn't been released, gets one release notice. Nobody else gets anything.
 - Each message refers to the first one that its reviewer was sent, if there was one.
 
-It's also proved that a message is saved before it's handed to the relay, and that a dry run sends
-nothing and writes no file.
+It's also proved that no message is handed to the relay until a save for it has succeeded, and that
+a dry run sends nothing and writes no file.
 
 The rest is only tested: reading the inputs, what a pattern matches, turning the plan into mail and
-the printed report, finding earlier messages in the archive, and SMTP with STARTTLS and a login. The
-tests compare whole runs with a model, run two at once, and simulate kills, power cuts and failing
-disks and relays. No test connects with TLS from the start, as is done on port 465.
+the printed report, what's saved and how it's recovered, finding earlier messages in the archive,
+and SMTP with STARTTLS and a login. The tests compare whole runs with a model, run two at once, and
+simulate kills, power cuts and failing disks and relays. No test connects with TLS from the start,
+as is done on port 465.

@@ -125,6 +125,8 @@ pub fn Archive.recover(edit self) -> Outgoing? {
 
 // Saves a message that the relay is about to get.
 pub fn Archive.hold(edit self, outgoing: Outgoing) {
+  claim if succeeds { io.save returned _ }
+
   // An editor may have dropped the last line ending, and an entry has to start on a new line.
   if @log.size > 0 and @log.file.read_exact(@log.size - 1, 1) != "\n".bytes {
     @log.add("\n\n")

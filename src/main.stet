@@ -10,7 +10,10 @@ import ./delivery { letter_line, send_letters, warn }
 import ./messages { Author, Change, ChangeName }
 import ./owners { Rule }
 import ./planning { RoutedFile }
-import ./relay { Login, Relay }
+import ./relay { Login, Relay, Transfer }
+
+// Every message goes through `deliver`, whose claims say that it's saved first.
+claim never uses Transfer.finish except [delivery.deliver]
 
 // Mails each reviewer the changed files that they own.
 data Options {
@@ -74,7 +77,10 @@ fn unowned_line(file: RoutedFile) -> Text {
 }
 
 fn run(options: Options) -> u8 {
+  // A dry run sends nothing and writes no file.
   claim if options.dry_run { send never called }
+  claim never uses network except [send]
+  claim never uses files except [files.read, io.File.lock, send]
 
   author = Author.of(options.from)
     else fail InvalidInput { message: "--from has to be a mail address, such as ann@example.com" }
@@ -100,9 +106,6 @@ fn run(options: Options) -> u8 {
 }
 
 fn preview(folder: Path, change: Change, rules: [Rule], paths: [FilePath]) {
-  claim never uses network
-  claim never uses files except [files.read, io.File.lock]
-
   history = peek_history(folder, change.name) catch e { fail InvalidInput { message: "{e}" } }
   plan = planning.plan(rules, paths, history)
   for file in plan.unowned { Console.print(unowned_line(file)) }
