@@ -9,7 +9,7 @@ import ./changed_files { FilePath }
 import ./delivery { letter_line, send_letters, warn }
 import ./messages { Author, Change, ChangeName }
 import ./owners { Rule }
-import ./planning { RoutedFile }
+import ./planning { RoutedFile, has_no_repeats }
 import ./relay { Login, Relay, Transfer }
 
 // Every message goes through `deliver`, whose claims say that it's saved first.
@@ -50,6 +50,8 @@ fn read_rules(path: Path) -> List<Rule> {
 
 // Returns each file once, in the order that they were given.
 fn read_paths(operands: [Text], list: cli.FileOrDash?) -> List<FilePath> {
+  claim if succeeds { has_no_repeats(result) }
+
   {
     var paths = operands.map(operand => FilePath.parse(operand))
     if list is some(named) {
@@ -106,6 +108,8 @@ fn run(options: Options) -> u8 {
 }
 
 fn preview(folder: Path, change: Change, rules: [Rule], paths: [FilePath]) {
+  proved require has_no_repeats(paths)
+
   history = peek_history(folder, change.name) catch e { fail InvalidInput { message: "{e}" } }
   plan = planning.plan(rules, paths, history)
   for file in plan.unowned { Console.print(unowned_line(file)) }
@@ -117,6 +121,8 @@ fn preview(folder: Path, change: Change, rules: [Rule], paths: [FilePath]) {
 
 // Returns whether every message was sent.
 fn send(relay: Relay, folder: Path, change: Change, rules: [Rule], paths: [FilePath]) -> Bool {
+  proved require has_no_repeats(paths)
+
   var archive = Archive.open(folder) catch e { fail InvalidInput { message: "{e}" } }
   history = archive.history(change.name) catch e { fail InvalidInput { message: "{e}" } }
   plan = planning.plan(rules, paths, history)

@@ -19,6 +19,8 @@ spec fn owns(rules: [Rule], reviewer: Reviewer, path: FilePath) -> Bool {
   owners_of(rules, Text(path)).has(reviewer)
 }
 
+pub spec fn has_no_repeats(paths: [FilePath]) -> Bool { paths.all_distinct(path => path) }
+
 spec fn was_released(history: [Sent], reviewer: Reviewer) -> Bool {
   any sent in history { sent.to == reviewer and sent.kind is :release }
 }
@@ -33,6 +35,8 @@ spec fn refers_to_first(letter: Letter, history: [Sent]) -> Bool {
 }
 
 pub fn plan(rules: [Rule], paths: [FilePath], history: [Sent]) -> Plan {
+  proved require has_no_repeats(paths)
+
   // A letter lists exactly the changed files that its reviewer owns.
   claim every letter in result.letters {
     every path: FilePath {
@@ -44,6 +48,17 @@ pub fn plan(rules: [Rule], paths: [FilePath], history: [Sent]) -> Plan {
   claim every path in paths {
     (any letter in result.letters { letter.files.has(path) })
       != (any file in result.unowned { file.path == path })
+  }
+
+  // No file is listed twice in a letter, or reported twice.
+  claim every letter in result.letters { has_no_repeats(letter.files) }
+  claim result.unowned.all_distinct(file => file.path)
+
+  // Only changed files are reported, each with just its own owners, who have all been released.
+  claim every file in result.unowned {
+    paths.has(file.path)
+      and file.owners == owners_of(rules, Text(file.path))
+      and every owner in file.owners { was_released(history, owner) }
   }
 
   // Letters go to the owners and to those with a thread, apart from anyone who's been released.
@@ -100,6 +115,8 @@ fn letter_for(to: Reviewer, files: [RoutedFile], history: [Sent]) -> Letter {
   claim every path: FilePath {
     result.files.has(path) == any file in files { file.path == path and file.owners.has(to) }
   }
+
+  claim if files.all_distinct(file => file.path) { has_no_repeats(result.files) }
 
   owned = files.filter(file => file.owners.has(to)).map(file => file.path)
   Letter {
