@@ -21,7 +21,7 @@ spec fn owns(rules: [Rule], reviewer: Reviewer, path: FilePath) -> Bool {
 
 pub spec fn has_no_repeats(paths: [FilePath]) -> Bool { paths.all_distinct(path => path) }
 
-spec fn was_released(history: [Sent], reviewer: Reviewer) -> Bool {
+pub spec fn was_released(history: [Sent], reviewer: Reviewer) -> Bool {
   any sent in history { sent.to == reviewer and sent.kind is :release }
 }
 
