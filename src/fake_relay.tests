@@ -1,0 +1,91 @@
+// An SMTP relay for scenes. Unlike a scene's own, it can answer each recipient differently, and can
+// refuse a message after reading it.
+import net
+import streams
+import extra/mime
+
+// What the relay does with a message. Only after `accept` does it tell the sender that it took it.
+pub table Answer   | is_delivered: Bool {
+  accept           | true
+  refuse_session   | false
+  refuse_recipient | false
+  refuse_message   | false
+  lose_message     | false
+  hang_up          | true
+  garble           | true
+}
+
+// A message as the relay read it, with LF line endings. `sender` and `to` are from its envelope.
+pub data Mail { sender: Text, to: Text, text: Text }
+
+pub fn Mail.field(self, name: Str) -> Text? { mime.Headers.parse(@text).get_text(name) }
+
+pub fn Mail.body(self) -> Text {
+  (root, _) = mime.parse(@text, mime.Limits {})
+  root.text_lossy()
+}
+
+pub type Mailroom { answers: Map<Text, Answer> = Map(), delivered: List<Mail> = [] }
+
+pub fn Mailroom.new() -> Mailroom { Mailroom {} }
+pub fn Mailroom.set_answer(edit self, to: Str, answer: Answer) { @answers[to] = answer }
+pub fn Mailroom.answer(self, to: Str) -> Answer { @answers.get(to) else :accept }
+pub fn Mailroom.is_closed(self) -> Bool { @answers.values().has(:refuse_session) }
+pub fn Mailroom.deliver(edit self, take mail: Mail) { @delivered.push(mail) }
+pub fn Mailroom.mails(self) -> List<Mail> { @delivered }
+
+pub shared port FakeRelay = Mailroom { set_answer, answer, is_closed, deliver, mails }
+
+pub const relay_port: net.Port = 2525
+
+// Pass this as a scene's `beside`.
+pub fn serve() {
+  listener = net.listen("127.0.0.1", relay_port) catch e { panic("can't listen: {e}") }
+  while Net.accept(listener) is :ok(connection) {
+    serve_session(connection) catch _ {}  // The sender may be killed at any point.
+  }
+}
+
+fn serve_session(connection: net.Conn) {
+  if FakeRelay.is_closed() { return connection.add("421 try again later\r\n") }
+  connection.add("220 ready\r\n")
+
+  var lines = streams.LineReader.new_fail_fast(1000), sender = "", to = ""
+  while connection.next_line(edit lines) {
+    line = lines.line().utf8_lossy()
+    if line == "DATA" { break }
+    if line.strip_prefix("MAIL FROM:") is some(path) { sender = path.trim_chars(brackets) }
+    if line.strip_prefix("RCPT TO:") is some(path) {
+      expect to.is_empty()  // Each message has one recipient.
+      to = path.trim_chars(brackets)
+      if FakeRelay.answer(to) is :refuse_recipient { return connection.add("550 no such user\r\n") }
+    }
+
+    connection.add("250 ok\r\n")
+  }
+
+  connection.add("354 go on\r\n")
+  text = read_message(connection, edit lines) else return
+  answer = FakeRelay.answer(to)
+  if answer.is_delivered { FakeRelay.deliver(Mail { sender, to, text }) }
+  match answer {
+    :accept => connection.add("250 queued\r\n")
+    :refuse_message => connection.add("554 looks like spam\r\n")
+    :garble => connection.add("what?\r\n")
+    else => {}
+  }
+}
+
+const brackets = ascii_set("<>")
+
+// Returns none if the sender leaves before the final dot.
+fn read_message(connection: net.Conn, edit lines: streams.LineReader) -> Text? {
+  var text = ""
+  while connection.next_line(edit lines) {
+    line = lines.line().utf8_lossy()
+    if line == "." { return text }
+    text.add("{line.trim_prefix(".")}\n")
+  }
+
+  none
+}

@@ -1,0 +1,75 @@
+// These tests run the real main against each answer that a relay can give.
+import extra/mbox
+import server/scenarios { CommandResult, read_file, run_command }
+import ./fake_relay { FakeRelay, Mailroom, relay_port }
+import ./main
+
+with FakeRelay = Mailroom.new()
+
+fn with_relay(scene: fn()) {
+  files: [(Str, [u8])] = [("OWNERS", "* ann@x.test bob@x.test cy@x.test")]
+  scenarios.run(main.main, autostart: false, files: files, beside: fake_relay.serve, scene)
+}
+
+fn push() -> CommandResult {
+  run_command("--from me@x.test --relay localhost:{relay_port} fix a")
+}
+
+fn recipients() -> List<Text> { FakeRelay.mails().map(mail => mail.to) }
+
+fn archived() -> List<Text> {
+  mbox.parse(read_file(".review-mail/sent.mbox") else "").map(entry => entry.bytes.utf8_lossy())
+}
+
+test "a reviewer who's refused is reported, and the others get their mail" with scenarios {
+  with_relay(() => {
+    is_early = each(true, false)
+    FakeRelay.set_answer("bob@x.test", if is_early { :refuse_recipient } else { :refuse_message })
+    reply = if is_early { "550 no such user" } else { "554 looks like spam" }
+    expect push() == CommandResult {
+      exit_code: 1,
+      stdout: "request: ann@x.test (1 file)\nrequest: cy@x.test (1 file)\n",
+      stderr: "review-mail: request to bob@x.test: the relay answered {reply}\n",
+    }
+
+    expect recipients() == ["ann@x.test", "cy@x.test"]
+    expect archived() == FakeRelay.mails().map(mail => mail.text)
+  })
+}
+
+test "a refused message isn't left held, even if it's the run's last" with scenarios {
+  with_relay(() => {
+    FakeRelay.set_answer("cy@x.test", :refuse_message)
+    expect push().exit_code == 1 and read_file(".review-mail/pending.json") is none
+  })
+}
+
+test "a relay that refuses the session is only tried once" with scenarios {
+  with_relay(() => {
+    FakeRelay.set_answer("ann@x.test", :refuse_session)
+    expect push() == CommandResult {
+      exit_code: 1,
+      stderr: """
+        review-mail: request to ann@x.test: the relay answered 421 try again later
+        review-mail: request to bob@x.test: not tried
+        review-mail: request to cy@x.test: not tried
+
+        """,
+    }
+  })
+}
+
+test "any answer but a confirmation or a refusal leaves the message held" with scenarios {
+  with_relay(() => {
+    FakeRelay.set_answer("bob@x.test", each(:lose_message, :hang_up, :garble))
+    result = push()
+    expect result.exit_code == 1 and result.stdout == "request: ann@x.test (1 file)\n"
+    expect result.stderr.contains("it may have arrived")
+    expect result.stderr.ends_with("request to cy@x.test: not tried\n")
+    expect archived().size == 1
+
+    FakeRelay.set_answer("bob@x.test", :accept)
+    expect push().stdout.starts_with("resent: bob@x.test\n")
+    expect archived() == Set.of(FakeRelay.mails().map(mail => mail.text)).keys()
+  })
+}
