@@ -31,7 +31,8 @@
 - A change is known by its exact name within one archive, whoever runs the tool. The name is one line
   with no space at either end.
 - If the relay refuses one message, the others are still sent, and the refused one counts as never
-  sent. If it can't be used at all, or doesn't confirm a message, the rest aren't tried.
+  sent. If it can't be used at all, or doesn't confirm a message, or the disk fails, the rest aren't
+  tried. Each message that wasn't sent, or was sent but not archived, is named on standard error.
 - While an unconfirmed message can't be sent again, nothing else is sent from that archive. Removing
   `pending.json` gives up on it. A dry run counts it as sent.
 - Runs that share an archive take turns. Other mail in the archive is kept and ignored, but a damaged

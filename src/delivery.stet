@@ -15,41 +15,61 @@ pub fn letter_line(letter: Letter) -> Text {
   }
 }
 
-// Returns whether they were all sent.
+// The relay confirmed a message, and then the disk failed. The message is still held.
+data NotArchived { reason: Text }
+
+NotArchived is Shown {
+  fn text(self) -> LogLine {
+    system.unquoted_line("sent, but not fully archived: {@reason}")
+  }
+}
+
+fn report_sent(letter: Letter) { Console.print(letter_line(letter)) }
+fn report_failed(letter: Letter, reason: Str) { warn("{letter.kind} to {letter.to}: {reason}") }
+
+// Returns whether they were all sent. It never fails, so that every letter gets its report.
 pub fn send_letters(
   relay: Relay,
   edit archive: Archive,
   change: Change,
   letters: [Letter],
 ) -> Bool {
-  var can_go_on = finish_earlier_run(relay, edit archive), is_complete = can_go_on
+  var can_go_on = finish_earlier_run(relay, edit archive) catch e {
+    warn("an earlier run's message: {e}")
+    false
+  }
+
+  var is_complete = can_go_on
   for letter in letters {
     if not can_go_on {
-      warn("{letter.kind} to {letter.to}: not tried")
+      report_failed(letter, "not tried")
       continue
     }
 
-    outgoing = messages.compose(change, letter, Clock.now(), "{uuid.v4(Random.bytes(16))}")
-    deliver(relay, edit archive, outgoing) catch SendError(e) {
-      warn("{letter.kind} to {letter.to}: {e.reason}")
-      is_complete = false
-      match e.problem {
-        // One reviewer's bad address doesn't hold up the others.
-        :refused => archive.discard_held()
-        :unavailable => can_go_on = false
-        :unconfirmed => {
-          warn("it may have arrived, and the next run will send it again with the same Message-ID")
-          can_go_on = false
-        }
+    send_letter(relay, edit archive, change, letter) catch e {
+      report_failed(letter, if e is SendError(cause) { cause.reason } else { "{e}" })
+      if e is SendError { problem: :unconfirmed, .. } {
+        warn("it may have arrived, and the next run will send it again with the same Message-ID")
       }
 
+      // One reviewer's bad address doesn't hold up the others.
+      can_go_on = e is SendError { problem: :refused, .. }
+      is_complete = false
       continue
     }
 
-    Console.print(letter_line(letter))
+    report_sent(letter)
   }
 
   is_complete
+}
+
+fn send_letter(relay: Relay, edit archive: Archive, change: Change, letter: Letter) {
+  outgoing = messages.compose(change, letter, Clock.now(), "{uuid.v4(Random.bytes(16))}")
+  deliver(relay, edit archive, outgoing) catch SendError(e) {
+    if e.problem is :refused { archive.discard_held() }
+    fail e
+  }
 }
 
 // Sends a held message again, unchanged, so that a mailbox that has it can tell that it's a repeat.
@@ -81,5 +101,5 @@ fn deliver(relay: Relay, edit archive: Archive, outgoing: Outgoing) {
   transfer = relay.begin(outgoing.sender.address(), outgoing.to.address())
   archive.hold(outgoing)
   transfer.finish(outgoing.text)
-  archive.add(outgoing)
+  archive.add(outgoing) catch e { fail NotArchived { reason: "{e}" } }
 }

@@ -1,6 +1,6 @@
 // These tests run the real main against each answer that a relay can give.
 import extra/mbox
-import server/scenarios { CommandResult, read_file, run_command }
+import server/scenarios { CommandResult, read_file, run_command, set_disk_fault }
 import ./fake_relay { FakeRelay, Mailroom, relay_port }
 import ./main
 
@@ -71,5 +71,46 @@ test "any answer but a confirmation or a refusal leaves the message held" with s
     FakeRelay.set_answer("bob@x.test", :accept)
     expect push().stdout.starts_with("resent: bob@x.test\n")
     expect archived() == Set.of(FakeRelay.mails().map(mail => mail.text)).keys()
+  })
+}
+
+test "if the disk is full, everyone who wasn't mailed is named" with scenarios {
+  with_relay(() => {
+    expect push().exit_code == 0
+    set_disk_fault(:full)
+    result = push()
+    expect result.exit_code == 1 and result.stdout == "" and recipients().size == 3
+    expect result.stderr.starts_with("review-mail: request to ann@x.test: ")
+    expect result.stderr.lines()[1..] == [
+      "review-mail: request to bob@x.test: not tried",
+      "review-mail: request to cy@x.test: not tried",
+    ]
+  })
+}
+
+test "whatever the disk does, a run says what became of each message" with scenarios {
+  with_relay(() => {
+    if each(false, true) {
+      FakeRelay.set_answer("ann@x.test", :lose_message)
+      expect push().exit_code == 1
+      FakeRelay.set_answer("ann@x.test", :accept)
+    }
+
+    FakeRelay.set_answer("bob@x.test", each(:accept, :refuse_message))
+    result = simulate(except: [:crash, :power_loss], () => push())
+    if result.exit_code == 2 {
+      expect recipients().is_empty() and result.stdout == ""
+      return
+    }
+
+    for to in ["ann@x.test", "bob@x.test", "cy@x.test"] {
+      is_sent = result.stdout.contains("request: {to}")
+      expect is_sent != result.stderr.contains("request to {to}: ")
+      if is_sent or result.stderr.contains("request to {to}: sent, but") {
+        expect recipients().has(to)
+      }
+    }
+
+    expect (result.exit_code == 0) == (result.stdout.count("request: ") == 3)
   })
 }
