@@ -24,8 +24,26 @@ NotArchived is Shown {
   }
 }
 
-fn report_sent(letter: Letter) { Console.print(letter_line(letter)) }
-fn report_failed(letter: Letter, reason: Str) { warn("{letter.kind} to {letter.to}: {reason}") }
+fn report_sent(letter: Letter) {
+  claim any Console.print(line) returned _ { line == letter_line(letter) }
+
+  Console.print(letter_line(letter))
+}
+
+fn report_failed(letter: Letter, reason: Str) {
+  claim any warn(line) returned _ { line == "{letter.kind} to {letter.to}: {reason}" }
+
+  warn("{letter.kind} to {letter.to}: {reason}")
+}
+
+// The relay has confirmed this letter's message, and it's in the archive.
+pub spec fn was_sent(letter: Letter) -> Bool {
+  any send_letter(_, _, _, sent) returned _ { sent == letter }
+}
+
+spec fn was_stopped() -> Bool {
+  any send_letter failed e { e is not SendError { problem: :refused, .. } }
+}
 
 // Returns whether they were all sent. It never fails, so that every letter gets its report.
 pub fn send_letters(
@@ -34,13 +52,46 @@ pub fn send_letters(
   change: Change,
   letters: [Letter],
 ) -> Bool {
+  // Only these letters are tried, each at most once, and in order.
+  claim before send_letter(_, _, about, letter) {
+    about == change and letters.get(send_letter.calls.size) == letter
+  }
+
+  // Each letter is reported once, and only as sent if it was.
+  claim every letter in letters { report_sent(letter) called or report_failed(letter) called }
+  claim report_sent.calls.size + report_failed.calls.size == letters.size
+  claim before report_sent(letter) { was_sent(letter) }
+
+  // It returns true just when nothing is left over from an earlier run, and every letter was sent.
+  claim if result {
+    finish_earlier_run returned true and every letter in letters { was_sent(letter) }
+  }
+
+  claim if not result { not finish_earlier_run returned true or send_letter failed }
+
+  // A refusal stops nothing. Any other failure may leave a message held, and stops the rest.
+  claim not finish_earlier_run returned true
+    or was_stopped()
+    or send_letter.calls.size == letters.size
+  claim before send_letter(_, _, _, _) { finish_earlier_run returned true and not was_stopped() }
+
   var can_go_on = finish_earlier_run(relay, edit archive) catch e {
     warn("an earlier run's message: {e}")
     false
   }
 
   var is_complete = can_go_on
-  for letter in letters {
+  for at, letter in letters {
+    invariant can_go_on == (finish_earlier_run returned true and not was_stopped())
+    invariant if can_go_on { send_letter.calls.size == at }
+    invariant is_complete == (finish_earlier_run returned true and send_letter never failed)
+    invariant if is_complete {
+      can_go_on and every done in letters[..at] { was_sent(done) }
+    }
+
+    invariant every done in letters[..at] { report_sent(done) called or report_failed(done) called }
+    invariant report_sent.calls.size + report_failed.calls.size == at
+
     if not can_go_on {
       report_failed(letter, "not tried")
       continue
@@ -65,6 +116,26 @@ pub fn send_letters(
 }
 
 fn send_letter(relay: Relay, edit archive: Archive, change: Change, letter: Letter) {
+  // What's delivered is the mail that was written for this letter.
+  claim before deliver(_, _, outgoing) {
+    last messages.compose(about, written, _, _) returned composed
+      and about == change
+      and written == letter
+      and composed == outgoing
+  }
+
+  claim deliver.calls.size <= 1
+  claim succeeds == deliver returned _
+
+  // A message that the relay may have taken is never given up on.
+  claim if fails SendError { problem: :refused, .. } {
+    deliver failed SendError { problem: :refused, .. }
+  }
+
+  claim before Archive.discard_held(_) {
+    deliver failed SendError { problem: :refused, .. } or Transfer.finish returned _
+  }
+
   outgoing = messages.compose(change, letter, Clock.now(), "{uuid.v4(Random.bytes(16))}")
   deliver(relay, edit archive, outgoing) catch SendError(e) {
     if e.problem is :refused { archive.discard_held() }
@@ -75,6 +146,15 @@ fn send_letter(relay: Relay, edit archive: Archive, change: Change, letter: Lett
 // Sends a held message again, unchanged, so that a mailbox that has it can tell that it's a repeat.
 // Returns false if it's still held. A refusal now doesn't show that the first copy never arrived.
 fn finish_earlier_run(relay: Relay, edit archive: Archive) -> Bool {
+  claim before deliver(_, _, outgoing) {
+    last Archive.recover returned some(held) and held == outgoing
+  }
+
+  claim deliver.calls.size <= 1
+  claim if succeeds {
+    result == (Archive.recover returned none or deliver returned _)
+  }
+
   outgoing = archive.recover() else return true
   deliver(relay, edit archive, outgoing) catch SendError(e) {
     warn("an earlier run's unconfirmed message to {outgoing.to}: {e.reason}")
@@ -97,6 +177,14 @@ fn deliver(relay: Relay, edit archive: Archive, outgoing: Outgoing) {
   }
 
   claim if succeeds { Archive.add returned _ }
+
+  // The envelope has this message's sender and reviewer, and the relay gets its text just once.
+  claim before Relay.begin(_, sender, to) {
+    sender.as_str() == Text(outgoing.sender) and to.as_str() == Text(outgoing.to)
+  }
+
+  claim before Transfer.finish(_, text) { text == outgoing.text }
+  claim Transfer.finish.calls.size <= 1
 
   transfer = relay.begin(outgoing.sender.address(), outgoing.to.address())
   archive.hold(outgoing)
