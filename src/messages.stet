@@ -1,6 +1,7 @@
 // Writes a letter as a mail message, and recognizes that message when it's read from the archive.
 import smtp
 import extra/mime
+import ./changed_files { FilePath }
 import ./owners { Reviewer }
 import ./planning { Kind, Letter, Sent }
 
@@ -29,6 +30,48 @@ const reviewer_field = "X-Review-Reviewer"
 const kind_field = "X-Review-Kind"
 
 pub fn compose(change: Change, letter: Letter, now: Moment, unique_id: Str) -> Outgoing {
+  claim if succeeds { result.to == letter.to and result.sender == change.author }
+  claim if succeeds {
+    result.text == mail_for(change, letter).full_text(now, unique_id).replace("\r\n", "\n")
+  }
+
+  var message = ""
+  mail_for(change, letter).write(now, unique_id, edit message)
+  Outgoing { sender: change.author, to: letter.to, date: now, text: message.replace("\r\n", "\n") }
+}
+
+// The values of the mail's extra header fields that have this name.
+spec fn values_of(mail: smtp.Mail, name: Str) -> [Text] {
+  mail.headers.filter(header => header.name == name).map(header => header.value)
+}
+
+fn file_line(path: FilePath) -> Text { "  {path.listed()}\n" }
+
+fn mail_for(change: Change, letter: Letter) -> smtp.Mail {
+  // It's from the author, and to the letter's reviewer alone.
+  claim result.sender.address.as_str() == Text(change.author)
+  claim result.to.size == 1 and result.to[0].address.as_str() == Text(letter.to)
+  claim result.cc.is_empty() and result.bcc.is_empty()
+
+  // It's a reply to the thread's first message if there is one, and otherwise to nothing.
+  claim values_of(result, "References") == values_of(result, "In-Reply-To")
+  claim match letter.first_id {
+    some(id) => values_of(result, "In-Reply-To") == ["<{id}>"]
+    none => values_of(result, "In-Reply-To").is_empty()
+  }
+
+  // It has the fields that a rerun finds it by.
+  claim values_of(result, "X-Review-Change") == [change.name]
+  claim values_of(result, "X-Review-Reviewer") == [Text(letter.to)]
+  claim values_of(result, "X-Review-Kind") == [letter.kind.name]
+
+  // A request is its opening, and then a line for each of the letter's files, and nothing else.
+  claim result.html is none and result.attachments.is_empty()
+  claim match letter.kind {
+    :request => result.text == opening(change.name, letter) + letter.files.map(file_line).join("")
+    :release => result.text == opening(change.name, letter)
+  }
+
   var headers: List<smtp.Header> = [
     smtp.Header { name: change_field, value: change.name },
     smtp.Header { name: reviewer_field, value: Text(letter.to) },
@@ -43,24 +86,22 @@ pub fn compose(change: Change, letter: Letter, now: Moment, unique_id: Str) -> O
     headers.push(smtp.Header { name: "References", value: "<{id}>" })
   }
 
-  mail = smtp.Mail {
+  var text = opening(change.name, letter)
+  if letter.kind is :request { text.add(letter.files.map(file_line).join("")) }
+  smtp.Mail {
     sender: smtp.Mailbox { name: "", address: change.author.address() },
     to: [smtp.Mailbox { name: "", address: letter.to.address() }],
     subject,
-    text: body(change.name, letter),
+    text,
     headers,
   }
-
-  var message = ""
-  mail.write(now, unique_id, edit message)
-  Outgoing { sender: change.author, to: letter.to, date: now, text: message.replace("\r\n", "\n") }
 }
 
-fn body(name: Str, letter: Letter) -> Text {
-  list = letter.files.map(path => "  {path.listed()}\n").join("")
+// Returns all of a message's text apart from its list of files.
+fn opening(name: Str, letter: Letter) -> Text {
   match letter.kind {
-    :request if letter.first_id is none => "Please review your files in {name}:\n\n{list}"
-    :request => "There's a new push to {name}. Your files to review are now:\n\n{list}"
+    :request if letter.first_id is none => "Please review your files in {name}:\n\n"
+    :request => "There's a new push to {name}. Your files to review are now:\n\n"
     :release => """
       You no longer own any file in {name}, so you're released from its review.
       You won't get any more requests for it.

@@ -1,5 +1,3 @@
-import ./changed_files { FilePath }
-
 fn ann() -> Reviewer {
   Reviewer.parse("ann@x.test") else panic("the address is valid")
 }
@@ -68,4 +66,24 @@ test "other mail is skipped, but a damaged message about the change is refused" 
     written("fix", request([])).replace(lost, "X-Lost"),
     "fix",
   ) fails DamagedMessage {}
+}
+
+test "a thread can be continued, whatever its author's and reviewer's addresses are" {
+  odd: [Str] = [
+    "a@x",
+    "o'neil+tag@x.test",
+    "a..b@x.test",
+    "a@[192.0.2.1]",
+    "{"a".repeat(64)}@{"b".repeat(60)}.{"c".repeat(60)}.{"d".repeat(60)}.test",
+  ]
+
+  author = Author.of(each(odd)) else panic("the address is valid")
+  to = Reviewer.parse(each(odd)) else panic("the address is valid")
+  change = Change { name: "fix", author }
+  first = compose(change, Letter { ..request([]), to }, Moment.epoch(), "first-id").text
+  sent = recognize(first, "fix") else panic("it's about this change")
+  expect sent.to == to
+
+  reply = compose(change, Letter { ..request([], sent.id), to }, Moment.epoch(), "second-id").text
+  expect field(reply, "In-Reply-To") == field(first, "Message-ID")
 }

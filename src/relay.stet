@@ -32,6 +32,9 @@ pub unique type Transfer { connection: net.Conn, client: smtp.Client }
 
 // Gets as far as the relay asking for the message. Nothing is sent unless `finish` follows.
 pub fn Relay.begin(self, sender: smtp.Address, to: smtp.Address) -> Transfer {
+  claim before smtp.Client.new(_, from, recipients, _) { from == sender and recipients == [to] }
+  claim smtp.Client.write_data never called
+
   connection = net.connect(@address.host, @address.port) catch e {
     fail SendError { problem: :unavailable, reason: "can't connect to {e.detail()}" }
   }
@@ -81,6 +84,14 @@ fn Transfer.secure(self, host: net.Host) {
 
 // Returns once the relay has confirmed that it took the message.
 pub fn Transfer.finish(take self, message: Str) {
+  claim before smtp.Client.write_data(_, chunk, _) { chunk == message }
+  claim smtp.Client.write_data.calls.size == 1
+  claim if succeeds { last smtp.Client.read returned :sent }
+
+  // Once the relay has the message, only its own refusal shows that the message wasn't sent.
+  claim never fails SendError { problem: :unavailable, .. }
+  claim if fails SendError { problem: :refused, .. } { last smtp.Client.read returned :failed(_) }
+
   var out = List<u8>()
   if not @client.write_data(message, edit out) { panic("the relay has asked for the message") }
   _ = @client.end_data(edit out)
@@ -92,6 +103,10 @@ pub fn Transfer.finish(take self, message: Str) {
     is_refusal = @client.to_error(failure, true).had_no_effect()
     problem: Problem = if is_refusal { :refused } else { :unconfirmed }
     fail SendError { problem, reason: @explain(failure) }
+  }
+
+  if step is not :sent {
+    panic("with one recipient, a message is either sent or failed")
   }
 }
 
