@@ -12,8 +12,12 @@ import ./owners { Rule }
 import ./planning { RoutedFile, has_no_repeats }
 import ./relay { Login, Relay, Transfer }
 
-// Every message goes through `deliver`, whose claims say that it's saved first.
+// Every message goes through `deliver`, whose claims say that it's saved first. It's either one of
+// the plan's, or the one that an earlier run left held.
 claim never uses Transfer.finish except [delivery.deliver]
+claim never uses delivery.deliver except [delivery.send_letter, delivery.finish_earlier_run]
+claim never uses delivery.send_letter except [send_letters]
+claim never uses send_letters except [send]
 
 // Mails each reviewer the changed files that they own.
 data Options {
@@ -78,9 +82,29 @@ fn unowned_line(file: RoutedFile) -> Text {
   "{line} (already released: {file.owners.map(owner => Text(owner)).join(", ")})"
 }
 
+fn report_unowned(files: [RoutedFile]) {
+  claim before Console.print(line) {
+    files.get(Console.print.calls.size) is some(file) and line == unowned_line(file)
+  }
+
+  claim Console.print.calls.size == files.size
+
+  for file in files { Console.print(unowned_line(file)) }
+}
+
 fn run(options: Options) -> u8 {
+  // It sends for the change that was named, by the owners and the files that were read.
+  claim before send(_, _, change, rules, paths) {
+    change.name == options.change
+      and Text(change.author) == options.from
+      and (last read_rules returned read and identical(read, rules))
+      and read_paths(options.files, options.files_from) returned paths
+  }
+
+  claim if succeeds and not options.dry_run { (result == 0) == send returned true }
+
   // A dry run sends nothing and writes no file.
-  claim if options.dry_run { send never called }
+  claim if options.dry_run { send never called } else { preview never called }
   claim never uses network except [send]
   claim never uses files except [files.read, io.File.lock, send]
 
@@ -112,7 +136,7 @@ fn preview(folder: Path, change: Change, rules: [Rule], paths: [FilePath]) {
 
   history = peek_history(folder, change.name) catch e { fail InvalidInput { message: "{e}" } }
   plan = planning.plan(rules, paths, history)
-  for file in plan.unowned { Console.print(unowned_line(file)) }
+  report_unowned(plan.unowned)
   for letter in plan.letters {
     Console.print("would send {letter_line(letter)}")
     for path in letter.files { Console.print("  {path.listed()}") }
@@ -123,14 +147,40 @@ fn preview(folder: Path, change: Change, rules: [Rule], paths: [FilePath]) {
 fn send(relay: Relay, folder: Path, change: Change, rules: [Rule], paths: [FilePath]) -> Bool {
   proved require has_no_repeats(paths)
 
+  // The plan is made from this change's messages in the archive. Its unowned files are reported,
+  // and then its letters are sent.
+  claim before send_letters(_, _, about, letters) {
+    about == change
+      and any Archive.history(_, name) returned history {
+        name == change.name
+          and letters == planning.plan(rules, paths, history).letters
+          and report_unowned(planning.plan(rules, paths, history).unowned) called
+      }
+  }
+
+  claim if succeeds { result == send_letters returned true }
+
   var archive = Archive.open(folder) catch e { fail InvalidInput { message: "{e}" } }
   history = archive.history(change.name) catch e { fail InvalidInput { message: "{e}" } }
   plan = planning.plan(rules, paths, history)
-  for file in plan.unowned { Console.print(unowned_line(file)) }
+  report_unowned(plan.unowned)
   send_letters(relay, edit archive, change, plan.letters)
 }
 
 fn main() -> u8 {
+  // Apart from --help and a dry run, it only exits with 0 if every message was sent.
+  claim if result == 0 {
+    cli.read<Options> failed or preview called or send_letters returned true
+  }
+
+  claim if send_letters returned true { result == 0 }
+
+  // After 2, nothing was sent.
+  claim if result == 2 { Transfer.finish never called }
+
+  // Nobody gets a second letter from a second plan.
+  claim send_letters.calls.size <= 1
+
   options = cli.read<Options>("review-mail") catch e { return cli.report(e) }
   run(options) catch e {
     match e {
