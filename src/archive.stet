@@ -10,8 +10,9 @@ import extra/mbox
 import ./messages { Outgoing }
 import ./planning { Sent }
 
-// `offset` is where the message's entry belongs in sent.mbox.
-data Pending { outgoing: Outgoing, offset: Size }
+// `offset` is where the message's entry belongs in sent.mbox. `is_confirmed` is set by a recovery
+// that has found the entry begun, which shows that the relay took the message.
+data Pending { outgoing: Outgoing, offset: Size, is_confirmed: Bool = false }
 
 Pending is Json { is_saved = true }
 
@@ -41,7 +42,12 @@ pub fn Archive.history(self, change_name: Str) -> List<Sent> {
 
 // Like `Archive.history`, but creates and changes nothing.
 pub fn peek_history(folder: Path, change_name: Str) -> List<Sent> {
-  file = io.open(mbox_path(folder)) catch io.Error { reason: :missing, .. } { return [] }
+  file = io.open(mbox_path(folder)) catch io.Error { reason: :missing, .. } {
+    held = read_pending(folder) else return []
+    sent = messages.recognize(held.outgoing.text, change_name) else return []
+    return [sent]
+  }
+
   file.lock(shared: true)
   read_history(folder, file, change_name)
 }
@@ -61,7 +67,9 @@ fn read_history(folder: Path, file: io.File, change_name: Str) -> List<Sent> {
       if messages.recognize(message.bytes, change_name) is some(sent) { history.push(sent) }
     }
 
-    if pending is some(held) and messages.recognize(held.outgoing.text, change_name) is some(sent) {
+    if pending is some(held)
+        and not has_buried_entry(file, held)
+        and messages.recognize(held.outgoing.text, change_name) is some(sent) {
       history.push(sent)
     }
   } catch e {
@@ -111,20 +119,39 @@ fn ends_with_entry(file: io.File, held: Pending) -> Bool {
   true
 }
 
+// Returns whether the held message's whole entry is in its place, with other mail after it.
+fn has_buried_entry(file: io.File, held: Pending) -> Bool {
+  entry = mbox_entry(held.outgoing)
+  file.size() - held.offset > entry.size and file.read_exact(held.offset, entry.size) == entry
+}
+
 // Returns the message that an earlier run left held, unless the relay is known to have taken it.
 // In that case, this finishes archiving it.
 pub fn Archive.recover(edit self) -> Outgoing? {
   held = try read_pending(@folder)
-  if not ends_with_entry(@log.file, held) { return held.outgoing }
 
-  // An entry is only begun once the relay has confirmed. Even a whole one may not have been synced.
-  @log.cut_to(held.offset)
-  @add(held.outgoing)
+  // An entry is only begun once the relay has confirmed.
+  if ends_with_entry(@log.file, held) {
+    // Even a whole one may not have reached the disk, so it's written again. The cut removes the
+    // only sign of the confirmation, so that has to be saved first.
+    @save(Pending { ..held, is_confirmed: true })
+    @log.cut_to(held.offset)
+    @add(held.outgoing)
+  } else if has_buried_entry(@log.file, held) {
+    @log.sync()
+    @discard_held()
+  } else if held.is_confirmed {
+    @hold(held.outgoing, is_confirmed: true)
+    @add(held.outgoing)
+  } else {
+    return held.outgoing
+  }
+
   none
 }
 
-// Saves a message that the relay is about to get.
-pub fn Archive.hold(edit self, outgoing: Outgoing) {
+// Saves a message that's about to be sent, or if it's confirmed, about to be added.
+pub fn Archive.hold(edit self, outgoing: Outgoing, is_confirmed: Bool = false) {
   claim if succeeds { io.save returned _ }
 
   // An editor may have dropped the last line ending, and an entry has to start on a new line.
@@ -133,8 +160,10 @@ pub fn Archive.hold(edit self, outgoing: Outgoing) {
     @log.sync()
   }
 
-  io.save(pending_path(@folder), json.encode(Pending { outgoing, offset: @log.size }))
+  @save(Pending { outgoing, offset: @log.size, is_confirmed })
 }
+
+fn Archive.save(self, held: Pending) { io.save(pending_path(@folder), json.encode(held)) }
 
 // Moves the held message into sent.mbox, once the relay has taken it.
 pub fn Archive.add(edit self, outgoing: Outgoing) {

@@ -169,7 +169,7 @@ fn finish_earlier_run(relay: Relay, edit archive: Archive) -> Bool {
 fn deliver(relay: Relay, edit archive: Archive, outgoing: Outgoing) {
   // The relay never gets a message that isn't on the disk, and only one that it took is archived.
   claim before Transfer.finish(_, text) {
-    last Archive.hold(_, held) returned _ and held.text == text
+    last Archive.hold(_, held, false) returned _ and held.text == text
   }
 
   claim before Archive.add(_, added) {

@@ -317,6 +317,58 @@ test "an entry that a crash cut short is finished, and its message isn't repeate
   })
 }
 
+// Leaves things as a crash does between archiving a release and removing pending.json. Returns the
+// archive.
+fn crash_after_archiving_a_release() -> Text {
+  expect push("fix a.c").exit_code == 0
+  push_unconfirmed("fix --allow-empty")
+  held = read_file(pending_file) else panic("a message is held")
+  expect push("other d.txt").exit_code == 0
+  write_file(pending_file, held)
+  read_file(archive_file) else panic("it has been archived")
+}
+
+test "a recovery that's interrupted loses nothing, and repeats nothing" with scenarios {
+  with_tool(since => {
+    whole = crash_after_archiving_a_release()
+    mail_count = mailed_ids(since).size
+    _ = simulate(() => push("other d.txt"))
+
+    // If the folder's sync failed, the power cut brings pending.json back for one more recovery.
+    for is_after_power_cut in [false, true] {
+      if is_after_power_cut { power_loss() }
+      expect push("fix a.c")
+        == CommandResult { stdout: "unowned: a.c (already released: ann@x.test)\n" }
+    }
+
+    expect read_file(archive_file) == whole and read_file(pending_file) is none
+    expect mailed_ids(since).size == mail_count
+  })
+}
+
+test "a confirmed message isn't repeated because a mail program has added to the archive"
+    with scenarios {
+  with_tool(since => {
+    reply = "From ann@x.test Thu Jan  7 08:00:00 2027\nMessage-ID: <reply@x.test>\n\nFine\n\n"
+    whole = crash_after_archiving_a_release() + reply
+    mail_count = mailed_ids(since).size
+    write_file(archive_file, whole)
+
+    expect push("other d.txt") == CommandResult { stdout: "unowned: d.txt\n" }
+    expect read_file(archive_file) == whole and read_file(pending_file) is none
+    expect mailed_ids(since).size == mail_count
+  })
+}
+
+test "a dry run counts a held message as sent, even if sent.mbox is gone" with scenarios {
+  with_tool(_ => {
+    push_unconfirmed("fix a.c")
+    remove_file(archive_file)
+    expect push("-n fix --allow-empty").stdout == "would send release: ann@x.test\n"
+    expect push("fix --allow-empty").stdout == "resent: ann@x.test\nrelease: ann@x.test\n"
+  })
+}
+
 test "a dry run shows what would be sent, and changes nothing" with scenarios {
   with_tool(since => {
     expect push("-n fix a.c").stdout == "would send request: ann@x.test (1 file)\n  a.c\n"
