@@ -29,7 +29,11 @@ pub unique type Archive { folder: Path, log: io.Appender }
 fn mbox_path(folder: Path) -> Path { "{folder}/sent.mbox" }
 fn pending_path(folder: Path) -> Path { "{folder}/pending.json" }
 
+pub spec fn Archive.is_untouched(self) -> Bool { @log.added.is_empty() }
+
 pub fn Archive.open(folder: Path) -> Archive {
+  claim if succeeds { result.is_untouched() }
+
   io.make_folders(folder)
   Archive { folder, log: io.open_appender(mbox_path(folder)) }
 }
@@ -104,10 +108,24 @@ fn mbox_entry(outgoing: Outgoing) -> List<u8> {
   entry
 }
 
+// Every byte of `before` is in the same place in `after`, apart from zeros from `torn_at` on, which
+// are what a crash leaves of a write that never reached the disk.
+spec fn keeps(before: [u8], after: [u8], torn_at: Int) -> Bool {
+  before.size <= after.size
+    and every at, byte in before { after[at] == byte or (at >= torn_at and byte == 0) }
+}
+
 // Returns whether the file ends with the held message's entry, or with what a crash left of it,
 // which may have zeros for what never reached the disk. It compares the bytes, and doesn't trust
 // the offset alone, since a mail program may have rewritten the file since.
 fn ends_with_entry(file: io.File, held: Pending) -> Bool {
+  claim never uses files except [files.read]
+  claim every found: List<u8> {
+    if succeeds and result and io.holds(file.name, found) {
+      held.offset < found.size and keeps(found[held.offset..], mbox_entry(held.outgoing), 0)
+    }
+  }
+
   entry = mbox_entry(held.outgoing)
   size = file.size() - held.offset
   if not 0 < size <= entry.size { return false }
@@ -121,6 +139,13 @@ fn ends_with_entry(file: io.File, held: Pending) -> Bool {
 
 // Returns whether the held message's whole entry is in its place, with other mail after it.
 fn has_buried_entry(file: io.File, held: Pending) -> Bool {
+  claim never uses files except [files.read]
+  claim every found: List<u8> {
+    if succeeds and result and io.holds(file.name, found) {
+      appears_at(found, mbox_entry(held.outgoing), held.offset)
+    }
+  }
+
   entry = mbox_entry(held.outgoing)
   file.size() - held.offset > entry.size and file.read_exact(held.offset, entry.size) == entry
 }
@@ -128,6 +153,37 @@ fn has_buried_entry(file: io.File, held: Pending) -> Bool {
 // Returns the message that an earlier run left held, unless the relay is known to have taken it.
 // In that case, this finishes archiving it.
 pub fn Archive.recover(edit self) -> Outgoing? {
+  proved require @is_untouched()
+
+  // Whatever the file held is still there afterward, even though this may cut it.
+  claim every found: List<u8> {
+    if succeeds and found.size == old @log.size and io.holds(old @log.file.name, found) {
+      any read_pending(_) returned pending {
+        keeps(found, @log.contents(found), pending?.offset else found.size)
+      }
+    }
+  }
+
+  // Even if it goes no further, all that it has cut is part of a message that's saved as confirmed.
+  claim before io.Appender.cut_to(_, size) {
+    last Archive.save(_, held) returned _
+      and held.is_confirmed
+      and held.offset == size
+      and every found: List<u8> {
+        if io.holds(old @log.file.name, found) {
+          size < found.size and keeps(found[size..], mbox_entry(held.outgoing), 0)
+        }
+      }
+  }
+
+  // It only gives up a held message once that's whole in the file, and synced.
+  claim before Archive.discard_held(_) {
+    last io.Appender.sync returned _ and any read_pending(_) returned some(held) {
+      has_buried_entry(_, held) returned true
+        or io.Appender.add(_, mbox_entry(held.outgoing)) returned _
+    }
+  }
+
   held = try read_pending(@folder)
 
   // An entry is only begun once the relay has confirmed.
@@ -152,7 +208,14 @@ pub fn Archive.recover(edit self) -> Outgoing? {
 
 // Saves a message that's about to be sent, or if it's confirmed, about to be added.
 pub fn Archive.hold(edit self, outgoing: Outgoing, is_confirmed: Bool = false) {
-  claim if succeeds { io.save returned _ }
+  claim if succeeds { (old @log.added).is_prefix_of(@log.added) }
+  claim if succeeds {
+    @log.size - @log.added.size == old @log.size - (old @log.added).size
+  }
+
+  claim if succeeds {
+    Archive.save(_, Pending { outgoing, offset: @log.size, is_confirmed }) returned _
+  }
 
   // An editor may have dropped the last line ending, and an entry has to start on a new line.
   if @log.size > 0 and @log.file.read_exact(@log.size - 1, 1) != "\n".bytes {
@@ -163,17 +226,34 @@ pub fn Archive.hold(edit self, outgoing: Outgoing, is_confirmed: Bool = false) {
   @save(Pending { outgoing, offset: @log.size, is_confirmed })
 }
 
-fn Archive.save(self, held: Pending) { io.save(pending_path(@folder), json.encode(held)) }
+fn Archive.save(self, held: Pending) {
+  claim before io.save(path, saved, is_durable) {
+    path == pending_path(@folder) and json.spells(saved, held) and is_durable
+  }
+
+  claim if succeeds { io.save returned _ }
+
+  io.save(pending_path(@folder), json.encode(held))
+}
 
 // Moves the held message into sent.mbox, once the relay has taken it.
 pub fn Archive.add(edit self, outgoing: Outgoing) {
-  claim before io.remove(_, _) { last io.Appender.sync returned _ }
+  claim if succeeds { @log.added == old @log.added + mbox_entry(outgoing) }
+  claim if succeeds { @log.synced_size == @log.size }
+  claim before io.remove(_, _) {
+    io.Appender.add(_, mbox_entry(outgoing)) returned _
+      and after io.Appender.add(_, _) returned _ { io.Appender.sync returned _ }
+  }
 
   @log.add(mbox_entry(outgoing))
   @log.sync()
   @discard_held()
 }
 
-pub fn Archive.discard_held(self) { io.remove(pending_path(@folder)) }
+pub fn Archive.discard_held(self) {
+  claim before io.remove(path, _) { path == pending_path(@folder) }
+
+  io.remove(pending_path(@folder))
+}
 
 pub fn Archive.held_file_name(self) -> Text { pending_path(@folder).display() }

@@ -52,6 +52,8 @@ pub fn send_letters(
   change: Change,
   letters: [Letter],
 ) -> Bool {
+  proved require archive.is_untouched()
+
   // Only these letters are tried, each at most once, and in order.
   claim before send_letter(_, _, about, letter) {
     about == change and letters.get(send_letter.calls.size) == letter
@@ -146,6 +148,8 @@ fn send_letter(relay: Relay, edit archive: Archive, change: Change, letter: Lett
 // Sends a held message again, unchanged, so that a mailbox that has it can tell that it's a repeat.
 // Returns false if it's still held. A refusal now doesn't show that the first copy never arrived.
 fn finish_earlier_run(relay: Relay, edit archive: Archive) -> Bool {
+  proved require archive.is_untouched()
+
   claim before deliver(_, _, outgoing) {
     last Archive.recover returned some(held) and held == outgoing
   }

@@ -19,6 +19,23 @@ claim never uses delivery.deliver except [delivery.send_letter, delivery.finish_
 claim never uses delivery.send_letter except [send_letters]
 claim never uses send_letters except [send]
 
+// Nothing but recovery cuts sent.mbox, and nothing but pending.json is replaced or removed.
+claim never uses files except [
+  files.read,
+  io.File.lock,
+  io.make_folders,
+  io.open_appender,
+  io.Appender.add,
+  io.Appender.sync,
+  io.Appender.cut_to,
+  io.save,
+  io.remove,
+]
+
+claim never uses io.Appender.cut_to except [Archive.recover]
+claim never uses io.save except [Archive.save]
+claim never uses io.remove except [Archive.discard_held]
+
 // Mails each reviewer the changed files that they own.
 data Options {
   change: ChangeName,           // the change's name, the same in each rerun
