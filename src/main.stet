@@ -73,6 +73,15 @@ fn read_rules(path: Path) -> List<Rule> {
 fn read_paths(operands: [Text], list: cli.FileOrDash?) -> List<FilePath> {
   claim if succeeds { has_no_repeats(result) }
 
+  // No file that was given is dropped, and no other is added.
+  claim if succeeds {
+    (list is none or changed_files.parse_list returned _) and every path: FilePath {
+      result.has(path)
+        == ((any operand in operands { FilePath.parse(operand) returns path })
+          or any changed_files.parse_list(_) returned listed { listed.has(path) })
+    }
+  }
+
   {
     var paths = operands.map(operand => FilePath.parse(operand))
     if list is some(named) {
