@@ -384,76 +384,3 @@ test "a dry run shows what would be sent, and changes nothing" with scenarios {
     expect (read_file(archive_file), read_file(pending_file), mailed_ids(since)) == before
   })
 }
-
-// The model is written from SPEC.md, and calls none of the program's code.
-type Person = ann | bob | cy
-type Topic = fix | tidy
-
-table File | path: Str {
-  main     | "main.c"
-  query    | "db/query.c"
-  schema   | "db/schema.sql"
-}
-
-table Pattern | text: Str | files: [File] {
-  any_file    | "*"       | [:main, :query, :schema]
-  c_files     | "*.c"     | [:main, :query]
-  top_c_files | "/*.c"    | [:main]
-  database    | "db/"     | [:query, :schema]
-}
-
-data OwnersLine { pattern: Pattern, people: List<Person> }
-data Push { topic: Topic, lines: List<OwnersLine>, files: List<File> }
-
-// A reviewer's first Message-ID for each change, and whether they've been released from it.
-data Model { first_ids: Map<(Topic, Person), Text> = Map(), released: Set<(Topic, Person)> = Set() }
-
-fn Push.is_owner(self, person: Person, file: File) -> Bool {
-  var is_named = false
-  for line in @lines {
-    if line.pattern.files.has(file) { is_named = line.people.has(person) }
-  }
-
-  is_named
-}
-
-fn Model.check_push(edit self, step: Push) {
-  lines = step.lines.map(line => {
-    "{line.pattern.text} {line.people.map(person => "{person}@x.test").join(" ")}\n"
-  })
-
-  write_file("OWNERS", lines.join(""))
-  since = checkpoint()
-  result = push("{step.topic} --allow-empty {step.files.map(file => file.path).join(" ")}")
-  expect result.exit_code == 0
-
-  files = Set.of(step.files).keys()
-  var unowned = copy files
-  for person in Person.all {
-    key = (step.topic, person)
-    owned = files.filter(file => step.is_owner(person, file))
-    mails = inbox(since, person.name)
-    if @released.has(key) or (owned.is_empty() and not @first_ids.has(key)) {
-      expect mails.is_empty()
-      continue
-    }
-
-    expect mails.map(listed_files) == [owned.map(file => Text(file.path))]
-    expect is_release(mails[0]) == owned.is_empty()
-    expect replied_to(mails[0]) == @first_ids.get(key)
-    _ = @first_ids.get_or_insert(key, mails[0].header("message-id"))
-    if owned.is_empty() { @released.add(key) }
-    unowned.retain(file => not owned.has(file))
-  }
-
-  reported = result.stdout.lines().filter(line => line.starts_with("unowned: "))
-  expect reported.map(line => line.words().get(1) else "") == unowned.map(file => file.path)
-}
-
-test "any series of pushes sends what a plain model says" (steps: List<Push>) with scenarios {
-  with_tool(since => {
-    var model = Model {}
-    for step in steps { model.check_push(step) }
-    expect archived_ids() == mailed_ids(since)
-  })
-}

@@ -1,0 +1,262 @@
+// Compares whole series of runs with a model. The model is written from SPEC.md and NOTES.md, and
+// calls none of the program's code.
+import extra/mbox
+import server/scenarios { CommandResult, read_file, run_command, write_file }
+import ./fake_relay { Answer, FakeRelay, Mail, Mailroom, relay_port }
+import ./main
+import ./owners
+
+with FakeRelay = Mailroom.new()
+
+type Person = ann | bob | cy | dee
+type Topic = fix | tidy
+
+fn Person.address(self) -> Text { "{self}@x.test" }
+
+table Name | spelling: Str {
+  src      | "src"
+  code     | "main.c"
+  db       | "db"
+  notes    | "my café.md"
+}
+
+type File = List<Name> where 1 <= it.size <= 3
+
+fn path_of(file: File) -> Text { file.map(name => name.spelling).join("/") }
+
+type Part = any_name | any_c_name | exactly(Name) | any_depth
+type Parts = List<Part> where 1 <= it.size <= 3
+data Pattern { parts: Parts, is_anchored: Bool, is_for_folders: Bool }
+
+fn Pattern.written(self) -> Text {
+  parts = @parts.map(part => match part {
+    :any_name => "*"
+    :any_c_name => "*.c"
+    :exactly(name) => name.spelling.replace(" ", `\ `)
+    :any_depth => "**"
+  })
+
+  "{if @is_anchored { "/" } else { "" }}{parts.join("/")}{if @is_for_folders { "/" } else { "" }}"
+}
+
+// Whether the parts spell out exactly these names. A final ** needs at least one.
+fn spells(parts: [Part], names: [Name]) -> Bool {
+  part = parts.first() else return names.is_empty()
+  name = names.first() else return false
+  match part {
+    :any_name => spells(parts[1..], names[1..])
+    :any_c_name => name is :code and spells(parts[1..], names[1..])
+    :exactly(wanted) => name == wanted and spells(parts[1..], names[1..])
+    :any_depth => parts.size == 1 or spells(parts[1..], names) or spells(parts, names[1..])
+  }
+}
+
+// A pattern names the file or a folder above it. One that's a single name does so at any depth.
+fn Pattern.matches(self, file: File) -> Bool {
+  for end in 1..=file.size {
+    if @is_for_folders and end == file.size { break }
+    start = if @parts.size == 1 and not @is_anchored { end - 1 } else { 0 }
+    if spells(@parts, file[start..end]) { return true }
+  }
+
+  false
+}
+
+data OwnersLine { pattern: Pattern, people: List<Person> }
+type Troubles = List<(Person, Answer)> where it.size <= 2
+
+// `by_default` goes on a first line for `*`, so that most files have an owner to lose.
+data Push {
+  topic: Topic,
+  by_default: List<Person>,
+  lines: List<OwnersLine>,
+  files: List<File>,
+  troubles: Troubles,
+}
+
+fn Push.owners_file(self) -> Text {
+  var text = "* {@by_default.map(person => person.address()).join(" ")}\n"
+  for line in @lines {
+    text.add("{line.pattern.written()} {line.people.map(person => person.address()).join(" ")}\n")
+  }
+
+  text
+}
+
+fn Push.owners(self, file: File) -> List<Person> {
+  var people = @by_default
+  for line in @lines {
+    if line.pattern.matches(file) { people = line.people }
+  }
+
+  Set.of(people).keys()
+}
+
+fn Push.answer(self, person: Person) -> Answer {
+  if @troubles.any(((_, answer)) => answer is :refuse_session) { return :refuse_session }
+  @troubles.last_where(((troubled, _)) => troubled == person)?.1 else :accept
+}
+
+fn is_unconfirmed(answer: Answer) -> Bool { answer is :lose_message | :hang_up | :garble }
+
+// A message that a reviewer is owed. With no files, it's a release.
+data Owed { topic: Topic, to: Person, files: List<File>, is_first: Bool }
+
+fn Owed.kind(self) -> Str {
+  if @files.is_empty() { "release" } else { "request" }
+}
+
+// `asked` and `released` count a held message as sent.
+data Model {
+  asked: Set<(Topic, Person)> = Set(),
+  released: Set<(Topic, Person)> = Set(),
+  first_ids: Map<(Topic, Person), Text> = Map(),
+  held: Owed? = none,
+  confirmed: List<Text> = [],
+}
+
+fn Model.owed(self, step: Push) -> List<Owed> {
+  Person.all.filter_map(to => {
+    files = Set.of(step.files).keys().filter(file => step.owners(file).has(to))
+    is_first = not @asked.has((step.topic, to))
+    if @released.has((step.topic, to)) or (is_first and files.is_empty()) { return none }
+    Owed { topic: step.topic, to, files, is_first }
+  })
+}
+
+fn Model.unowned_lines(self, step: Push) -> List<Text> {
+  Set.of(step.files).keys().filter_map(file => {
+    people = step.owners(file)
+    if not people.all(person => @released.has((step.topic, person))) { return none }
+    names = people.map(person => person.address()).join(", ")
+    "unowned: {path_of(file)}{if people.is_empty() { "" } else { " (already released: {names})" }}"
+  })
+}
+
+// Checks one try at sending a message, and takes what arrived for it out of `mails`.
+fn Model.check_try(edit self, owed: Owed, answer: Answer, edit mails: List<Mail>) {
+  if not answer.is_delivered { return }
+  at = mails.find_where(mail => mail.to == owed.to.address()) else panic("no mail for {owed.to}")
+  mail = mails.remove(at)
+  expect mail.sender == "me@x.test" and mail.field("To") == mail.to
+  expect mail.field("Subject") == "{if owed.is_first { "" } else { "Re: " }}[review] {owed.topic}"
+  expect mail.body().lines()[2..].map(line => Text(line))
+    == owed.files.map(file => "  {path_of(file)}")
+  expect mail.body().contains("you're released") == owed.files.is_empty()
+
+  id = mail.field("Message-ID") else panic("each message has an id")
+  first_id = copy @first_ids.get_or_insert((owed.topic, owed.to), id)
+  expect (id == first_id) == owed.is_first
+  expect mail.field("In-Reply-To") == if owed.is_first { none } else { some(first_id) }
+  if answer is :accept { @confirmed.push(mail.text) }
+}
+
+fn run_push(step: Push) -> (CommandResult, List<Mail>) {
+  write_file("OWNERS", step.owners_file())
+  for person in Person.all { FakeRelay.set_answer(person.address(), step.answer(person)) }
+  earlier_count = FakeRelay.mails().size
+  result = run_command(
+    "{step.topic} --from me@x.test --relay localhost:{relay_port} --allow-empty --files-from -",
+    input: step.files.map(path_of).join("\n"),
+  )
+
+  (result, copy FakeRelay.mails()[earlier_count..])
+}
+
+fn Model.check_push(edit self, step: Push) {
+  all_owed = @owed(step)
+  var printed = @unowned_lines(step)
+  (result, arrived) = run_push(step)
+  var mails = arrived
+
+  // A held message goes first, and nothing else is tried until it's confirmed.
+  if copy @held is some(held) {
+    @check_try(held, step.answer(held.to), edit mails)
+    if step.answer(held.to) is :accept {
+      printed.push("resent: {held.to.address()}")
+      @held = none
+    }
+  }
+
+  // The spec leaves the order open, so the model takes it from the warnings. A run tries everyone,
+  // or else stops at one message, which is then the last one that's reported as tried.
+  was_blocked = @held is not none
+  var stop_count = 0, untried_count = 0, is_complete = not was_blocked
+  for owed in all_owed {
+    warning = "review-mail: {owed.kind()} to {owed.to.address()}: "
+    if result.stderr.contains("{warning}not tried") {
+      untried_count += 1
+      continue
+    }
+
+    answer = step.answer(owed.to)
+    @check_try(owed, answer, edit mails)
+    expect not was_blocked and result.stderr.count(warning) == Int(answer is not :accept)
+    if answer is :accept {
+      count = if owed.files.is_empty() {
+        ""
+      } else {
+        " ({owed.files.size.with_noun("file", "files")})"
+      }
+
+      printed.push("{owed.kind()}: {owed.to.address()}{count}")
+    } else {
+      is_complete = false
+    }
+
+    if is_unconfirmed(answer) { @held = owed }
+    if is_unconfirmed(answer) or answer is :refuse_session { stop_count += 1 }
+    if is_unconfirmed(answer) or answer is :accept {
+      @asked.add((owed.topic, owed.to))
+      if owed.files.is_empty() { @released.add((owed.topic, owed.to)) }
+    }
+  }
+
+  expect stop_count <= 1 and (untried_count == 0 or was_blocked or stop_count == 1)
+  expect mails.is_empty()
+  expect result.stdout.lines().map(line => Text(line)).sorted() == printed.sorted()
+  expect result.exit_code == if is_complete { 0 } else { 1 }
+
+  archive = mbox.parse(read_file(".review-mail/sent.mbox") else "")
+  expect archive.map(entry => entry.bytes.utf8_lossy()).sorted() == @confirmed.sorted()
+}
+
+test "any series of pushes sends what a plain model says" (steps: List<Push>) with scenarios {
+  scenarios.run(main.main, autostart: false, beside: fake_relay.serve, () => {
+    var model = Model {}
+    for step in steps { model.check_push(step) }
+
+    // Once the relay works and the changes are emptied, everyone who was asked is released.
+    for topic in Topic.all {
+      model.check_push(Push { topic, by_default: [], lines: [], files: [], troubles: [] })
+    }
+
+    expect model.released == model.asked and model.held is none
+  })
+}
+
+// Returns each list of one to three of these.
+fn short_lists<T: Copy>(items: [T]) -> List<List<T>> {
+  var lists = List<List<T>>()
+  for first in items {
+    lists.push([first])
+    for second in items {
+      lists.push([first, second])
+      for third in items { lists.push([first, second, third]) }
+    }
+  }
+
+  lists
+}
+
+test "every short pattern matches the files that the model says" {
+  files = short_lists(Name.all).filter_map(names => File.of(names))
+  (is_anchored, is_for_folders) = (each(false, true), each(false, true))
+  all_parts: List<Part> = [:any_name, :any_c_name, :exactly(:src), :exactly(:notes), :any_depth]
+  for parts in short_lists(all_parts).filter_map(list => Parts.of(list)) {
+    pattern = Pattern { parts, is_anchored, is_for_folders }
+    rule = owners.parse(pattern.written())[0]
+    expect (pattern.written(), files.filter(file => rule.matches(path_of(file))))
+      == (pattern.written(), files.filter(file => pattern.matches(file)))
+  }
+}
