@@ -29,25 +29,35 @@ pub type Mailroom { answers: Map<Text, Answer> = Map(), delivered: List<Mail> = 
 
 pub fn Mailroom.new() -> Mailroom { Mailroom {} }
 pub fn Mailroom.set_answer(edit self, to: Str, answer: Answer) { @answers[to] = answer }
-pub fn Mailroom.answer(self, to: Str) -> Answer { @answers.get(to) else :accept }
-pub fn Mailroom.is_closed(self) -> Bool { @answers.values().has(:refuse_session) }
+
+// A session is refused before it names a recipient, so that answer goes for everyone.
+pub fn Mailroom.answer(self, to: Str) -> Answer {
+  if @answers.values().has(:refuse_session) {
+    :refuse_session
+  } else {
+    @answers.get(to) else :accept
+  }
+}
+
 pub fn Mailroom.deliver(edit self, take mail: Mail) { @delivered.push(mail) }
 pub fn Mailroom.mails(self) -> List<Mail> { @delivered }
 
-pub shared port FakeRelay = Mailroom { set_answer, answer, is_closed, deliver, mails }
+pub shared port FakeRelay = Mailroom { set_answer, answer, deliver, mails }
 
 pub const relay_port: net.Port = 2525
 
 // Pass this as a scene's `beside`.
-pub fn serve() {
-  listener = net.listen("127.0.0.1", relay_port) catch e { panic("can't listen: {e}") }
+pub fn serve() { serve_at(relay_port) }
+
+pub fn serve_at(at: net.Port) {
+  listener = net.listen("127.0.0.1", at) catch e { panic("can't listen: {e}") }
   while Net.accept(listener) is :ok(connection) {
     serve_session(connection) catch _ {}  // The sender may be killed at any point.
   }
 }
 
 fn serve_session(connection: net.Conn) {
-  if FakeRelay.is_closed() { return connection.add("421 try again later\r\n") }
+  if FakeRelay.answer("") is :refuse_session { return connection.add("421 try again later\r\n") }
   connection.add("220 ready\r\n")
 
   var lines = streams.LineReader.new_fail_fast(1000), sender = "", to = ""

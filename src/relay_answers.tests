@@ -1,6 +1,8 @@
 // These tests run the real main against each answer that a relay can give.
 import extra/mbox
-import server/scenarios { CommandResult, read_file, run_command, set_disk_fault }
+import server/scenarios {
+  CommandResult, read_file, run_command, set_certificate_problem, set_disk_fault,
+}
 import ./fake_relay { FakeRelay, Mailroom, relay_port }
 import ./main
 
@@ -113,4 +115,26 @@ test "whatever the disk does, a run says what became of each message" with scena
 
     expect (result.exit_code == 0) == (result.stdout.count("request: ") == 3)
   })
+}
+
+// A scene only checks the certificate, and test/implicit_tls.py makes a real handshake.
+test "on port 465, mail only goes to a relay whose certificate is trusted" with scenarios {
+  files: [(Str, [u8])] = [("OWNERS", "* ann@x.test")]
+  scenarios.run(
+    main.main,
+    autostart: false,
+    files: files,
+    beside: () => fake_relay.serve_at(465),
+    () => {
+      command = "--from me@x.test --relay localhost:465 fix a"
+      set_certificate_problem("server", :chain)
+      result = run_command(command)
+      expect result.exit_code == 1
+        and result.stderr.contains("TLS failed")
+        and recipients().is_empty()
+
+      set_certificate_problem("server", none)
+      expect run_command(command).exit_code == 0 and recipients() == ["ann@x.test"]
+    },
+  )
 }

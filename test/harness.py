@@ -4,8 +4,11 @@ import email
 import email.policy
 import os
 import socketserver
+import ssl
 import subprocess
 import threading
+
+IMPLICIT_TLS_PORT = 465
 
 
 class Session(socketserver.StreamRequestHandler):
@@ -14,9 +17,16 @@ class Session(socketserver.StreamRequestHandler):
     def reply(self, line):
         self.connection.sendall(line.encode() + b"\r\n")
 
+    def secure(self):
+        self.connection = self.server.tls.wrap_socket(self.connection, server_side=True)
+        self.rfile = self.connection.makefile("rb")
+
     def handle(self):
-        self.reply("220 ready")
         offers_tls = self.server.tls is not None
+        if offers_tls and self.server.server_address[1] == IMPLICIT_TLS_PORT:
+            self.secure()
+            offers_tls = False
+        self.reply("220 ready")
         while line := self.rfile.readline().decode().strip():
             verb = line.split()[0]
             if verb == "QUIT":
@@ -27,8 +37,7 @@ class Session(socketserver.StreamRequestHandler):
                 self.reply("250-hello\r\n250 " + ("STARTTLS" if offers_tls else "AUTH PLAIN"))
             elif verb == "STARTTLS":
                 self.reply("220 go on")
-                self.connection = self.server.tls.wrap_socket(self.connection, server_side=True)
-                self.rfile = self.connection.makefile("rb")
+                self.secure()
                 offers_tls = False
             elif verb == "AUTH":
                 _, user, password = base64.b64decode(line.split()[2]).decode().split("\0")
@@ -54,9 +63,10 @@ class Relay(socketserver.ThreadingTCPServer):
     """Keeps what it's sent in `received`. It stops when the script ends."""
 
     daemon_threads = True
+    allow_reuse_address = True
 
-    def __init__(self, tls=None):
-        super().__init__(("127.0.0.1", 0), Session)
+    def __init__(self, tls=None, port=0):
+        super().__init__(("127.0.0.1", port), Session)
         self.tls = tls
         self.received = []
         self.logins = []
@@ -77,3 +87,24 @@ class Relay(socketserver.ThreadingTCPServer):
 
 def listed_files(mail):
     return [line[2:] for line in mail.get_content().splitlines() if line.startswith("  ")]
+
+
+def self_signed(host):
+    """Returns a server's TLS context and the path of its certificate, which nobody trusts yet."""
+    certificate, key = os.path.abspath(f"{host}.pem"), f"{host}.key"
+    subprocess.run(
+        ["openssl", "req", "-x509", "-newkey", "rsa:2048", "-nodes", "-days", "2"]
+        + ["-keyout", key, "-out", certificate, "-subj", f"/CN={host}"]
+        + ["-addext", f"subjectAltName=DNS:{host}", "-addext", "basicConstraints=critical,CA:FALSE"],
+        check=True,
+        capture_output=True,
+    )
+    context = ssl.SSLContext(ssl.PROTOCOL_TLS_SERVER)
+    context.load_cert_chain(certificate, key)
+    return context, certificate
+
+
+def skip(reason):
+    with open(os.environ["SKIP_FILE"], "w") as file:
+        file.write(reason)
+    raise SystemExit

@@ -1,21 +1,11 @@
 #!/usr/bin/env python3
 """Checks that the password and the mail only go to a relay that has proved who it is."""
 import os
-import ssl
-import subprocess
 from pathlib import Path
 
-from harness import Relay
+from harness import Relay, self_signed
 
-subprocess.run(
-    "openssl req -x509 -newkey rsa:2048 -nodes -days 2 -keyout key.pem -out cert.pem"
-    " -subj /CN=localhost -addext subjectAltName=DNS:localhost"
-    " -addext basicConstraints=critical,CA:FALSE".split(),
-    check=True,
-    capture_output=True,
-)
-context = ssl.SSLContext(ssl.PROTOCOL_TLS_SERVER)
-context.load_cert_chain("cert.pem", "key.pem")
+context, certificate = self_signed("localhost")
 plain, secure = Relay(), Relay(context)
 Path("OWNERS").write_text("* ann@x.test bob@x.test\n")
 
@@ -28,7 +18,7 @@ assert "TLS failed" in secure.push("fix", "a", exit_code=1).stderr
 assert plain.logins == secure.logins == []
 
 # A wrong password is tried once, not once for each reviewer, and isn't printed.
-os.environ["SSL_CERT_FILE"] = os.path.abspath("cert.pem")
+os.environ["SSL_CERT_FILE"] = certificate
 errors = secure.push("fix", "a", exit_code=1).stderr
 assert "535" in errors and "hunter2" not in errors, errors
 assert secure.logins == [("me", "hunter2")]
