@@ -4,7 +4,7 @@ import extra/mbox
 import extra/mime
 import server/scenarios {
   power_loss, read_file, Checkpoint, CommandResult, OutgoingCall, checkpoint, mail_relay_address,
-  remove_file, run_command, set_disk_fault, set_peer, write_file,
+  read_file_bytes, remove_file, run_command, set_disk_fault, set_peer, write_file,
 }
 
 const archive_file = ".review-mail/sent.mbox"
@@ -290,6 +290,23 @@ test "whatever fails, threads hold, and a dropped reviewer gets one release" wit
     expect mailbox(since, "cy").map(is_release) == if is_first_run { [] } else { [false, true] }
     for name in ["ann", "cy"] { check_thread(mailbox(since, name)) }
     expect archived_ids() == Set.of(mailed_ids(since)).keys()
+  })
+}
+
+test "whatever fails, the archive keeps all that it had before the run" with scenarios {
+  with_tool(_ => {
+    expect push("fix a.c").exit_code == 0
+    if each(false, true) { push_unconfirmed("fix a.c") }
+    reply = "From ann@x.test Thu Jan  7 08:00:00 2027\nMessage-ID: <reply@x.test>\n\nFine"
+    before = (read_file(archive_file) else "") + reply
+    write_file(archive_file, before)
+
+    _ = simulate(() => push("fix b.sql"))
+    expect read_file_bytes(archive_file) is some(kept) and kept.starts_with(before)
+    expect push("fix b.sql").exit_code == 0
+    power_loss()
+    expect read_file(archive_file) is some(text) and text.starts_with(before)
+    expect archived_ids().count(id => id == "<reply@x.test>") == 1
   })
 }
 
