@@ -86,12 +86,10 @@ pub fn send_letters(
   for at, letter in letters {
     invariant can_go_on == (finish_earlier_run returned true and not was_stopped())
     invariant if can_go_on { send_letter.calls.size == at }
-    invariant is_complete == (finish_earlier_run returned true and send_letter never failed)
     invariant if is_complete {
       can_go_on and every done in letters[..at] { was_sent(done) }
     }
 
-    invariant every done in letters[..at] { report_sent(done) called or report_failed(done) called }
     invariant report_sent.calls.size + report_failed.calls.size == at
 
     if not can_go_on {

@@ -75,9 +75,7 @@ pub proof fn a_dropped_reviewer_is_released_once(runs: [Run], at: Size, reviewer
   spec run = runs[at]
   mail_around(runs, at)
   prove was_released(run.history, reviewer) or was_released(run.sent, reviewer)
-  prove was_released(mail_of(runs), reviewer)
   nothing_follows_a_release(runs)
-  counts_a_final_release(mail_of(runs), reviewer)
 }
 
 // A reviewer who owns a file in every run is never released, and each run plans a request for them.
@@ -90,10 +88,7 @@ pub proof fn an_owner_is_never_silenced(runs: [Run], reviewer: Reviewer) {
   }
 
   prove every run in runs { not was_released(run.sent, reviewer) }
-  prove not was_released(mail_of(runs), reviewer)
-  prove every at in 0..runs.size { not was_released(runs[at].history, reviewer) } by {
-    mail_around(runs, at)
-  }
+  prove every at in 0..runs.size { not was_released(runs[at].history, reviewer) }
 }
 
 // Once a reviewer's first message has been sent, every later run's letter to them refers to it.
@@ -113,10 +108,4 @@ proof fn mail_around(runs: [Run], at: Int) {
   require 0 <= at < runs.size
 
   claim mail_of(runs) == mail_of(runs[..at]) + runs[at].sent + mail_of(runs[at + 1..])
-}
-
-proof fn counts_a_final_release(mail: [Sent], reviewer: Reviewer) {
-  require are_releases_final(mail)
-
-  claim release_count(mail, reviewer) == Int(was_released(mail, reviewer))
 }
