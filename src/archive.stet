@@ -184,6 +184,17 @@ pub fn Archive.recover(edit self) -> Outgoing? {
     }
   }
 
+  // A held message is returned unless it's been archived, and a confirmed one never is.
+  claim if succeeds {
+    any read_pending(_) returned pending {
+      match pending {
+        none => result is none
+        some(held) => (Archive.discard_held returned _) == (result is none)
+          and (result is none or (result == held.outgoing and not held.is_confirmed))
+      }
+    }
+  }
+
   held = try read_pending(@folder)
 
   // An entry is only begun once the relay has confirmed.

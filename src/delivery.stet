@@ -37,7 +37,7 @@ fn report_failed(letter: Letter, reason: Str) {
 }
 
 // The relay has confirmed this letter's message, and it's in the archive.
-pub spec fn was_sent(letter: Letter) -> Bool {
+spec fn was_sent(letter: Letter) -> Bool {
   any send_letter(_, _, _, sent) returned _ { sent == letter }
 }
 
@@ -179,6 +179,7 @@ fn deliver(relay: Relay, edit archive: Archive, outgoing: Outgoing) {
   }
 
   claim if succeeds { Archive.add returned _ }
+  claim never uses Archive.discard_held except [Archive.add]
 
   // The envelope has this message's sender and reviewer, and the relay gets its text just once.
   claim before Relay.begin(_, sender, to) {

@@ -36,6 +36,15 @@ claim never uses io.Appender.cut_to except [Archive.recover]
 claim never uses io.save except [Archive.save]
 claim never uses io.remove except [Archive.discard_held]
 
+// A held message is only replaced or dropped by the functions whose claims say when.
+claim never uses Archive.save except [delivery.deliver, Archive.recover]
+
+claim never uses Archive.discard_held except [
+  delivery.deliver,
+  delivery.send_letter,
+  Archive.recover,
+]
+
 // Mails each reviewer the changed files that they own.
 data Options {
   change: ChangeName,           // the change's name, the same in each rerun
