@@ -51,19 +51,58 @@ reviewer may get two copies of one message, though many mailboxes show only one.
 
 ## What's proved, and what's tested
 
-Given the parsed owners file, the files and the change's earlier messages, it's proved that in a
-run's plan:
-- A reviewer's message has exactly the changed files whose last matching pattern names them.
-- Every changed file is either in some message or counted as unowned, and never both.
+**A run's plan** (src/planning.stet). Given the parsed owners file, the files and the change's earlier
+messages, it's proved that:
+- A reviewer's message has exactly the changed files whose last matching pattern names them, each once.
+- Every changed file is either in some message or counted as unowned, and never both. Only changed
+  files are counted as unowned, each once, and with just their own owners, who have all been released.
 - Each owner who hasn't been released gets one request. Each other reviewer who has a thread, and
   hasn't been released, gets one release notice. Nobody else gets anything.
 - Each message refers to the first one that its reviewer was sent, if there was one.
 
-It's also proved that no message is handed to the relay until a save for it has succeeded, and that
-a dry run sends nothing and writes no file.
+Reading the owners file and the files' names, and what a pattern matches, are only tested.
 
-The rest is only tested: reading the inputs, what a pattern matches, turning the plan into mail and
-the printed report, what's saved and how it's recovered, finding earlier messages in the archive,
-and SMTP with STARTTLS and a login. The tests compare whole runs with a model, run two at once, and
-simulate kills, power cuts and failing disks and relays. No test connects with TLS from the start,
-as is done on port 465.
+**Any series of runs** (src/series.stet), however the owners and files change, and even if runs send
+only part of their plans. It's proved that:
+- Nothing follows a reviewer's release notice. Once a run in which a mailed reviewer owns nothing has
+  sent its whole plan, they've had exactly one.
+- A reviewer who owns a file in every run is never released, and each run plans a request for them.
+- Every later message to a reviewer refers to the same first one.
+
+This assumes that each run finds just the messages that the earlier ones sent. Finding them in the
+archive is only tested. An unconfirmed message and its repeats count as one message.
+
+**Sending** (src/main.stet, delivery.stet, messages.stet and relay.stet). It's proved that:
+- A run plans from all the files that it read, and reports the unowned ones before it sends. It sends
+  only its plan's messages, each at most once, and the one that an earlier run left held.
+- Unless the run is killed or panics, each planned message is reported as sent or as failed. It's only
+  reported as sent once it's been confirmed and archived. One refusal doesn't stop the others.
+- Apart from `--help` and a dry run, exit code 0 means that every message was confirmed and archived,
+  and 2 means that none was handed to the relay.
+- The SMTP client gets the mail that was written for the planned message. Its envelope and its To name
+  that reviewer alone, its In-Reply-To and References have the plan's first Message-ID, and a request's
+  text is its opening and then a line for each of the plan's files.
+- A dry run sends nothing and writes no file.
+
+The wording of the mail and the report, how a name is quoted, and the talk with the relay are only
+tested. That includes TLS, the login, and telling a refusal from an unclear answer. That the client's
+last step was a confirmation is checked on every send. It's only tested that a run gets its mail
+through when the relay and the disk work.
+
+**The archive** (src/archive.stet). It's proved that:
+- No message is handed to the relay until it's saved in `pending.json`. It stays there until it's been
+  refused, or its entry is in `sent.mbox` and synced.
+- The tool only adds to `sent.mbox`, apart from the cut that recovery makes. That cut takes only the
+  held message's own entry, or what a crash left of it, and only once the message is saved as confirmed.
+- When recovery succeeds, every byte that the file had is still in its place, apart from zeros in that
+  entry.
+
+These assume that no other program changes the file during the run, and that std's file calls do as
+they say. Those take back their own bytes if a write or a sync fails. It's only tested that an entry
+reads back as its message, and that a kill, a power cut or a failing disk loses nothing.
+
+**The tests** compare series of runs with a model, on generated paths and patterns, and with a relay
+that refuses, loses and garbles. They run two at once, and simulate kills, power cuts and failing
+disks. Scripts try the built tool with 100,000 files, with STARTTLS and a login, with TLS from the
+start, and against git's reading of the patterns. The last two are skipped on a machine where they
+can't listen on port 465, or that has no git.
