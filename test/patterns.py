@@ -26,7 +26,8 @@ relay = Relay()
 paths = ["/".join(names) for depth in [1, 2, 3] for names in itertools.product(NAMES, repeat=depth)]
 differences = []
 for pattern in [shape.format(part) for part in PARTS for shape in SHAPES]:
-    # git's manual says that a** is the same as a*, but before a slash some versions let it span folders.
+    # git's manual says that a** is the same as a*, but before a slash, some versions let it span
+    # folders. So git is asked about a*.
     Path(".gitignore").write_text(pattern.replace("a**", "a*") + "\n")
     ignored = subprocess.run(
         ["git", "-c", "core.ignoreCase=false", "check-ignore", "--stdin", "-z"],
