@@ -91,6 +91,15 @@ test "files can come from a list too, and one that's given twice is listed once"
   })
 }
 
+test "every list is read, so an earlier one's reviewers aren't released" with scenarios {
+  with_tool(_ => {
+    expect push("fix a.c b.sql").exit_code == 0
+    write_file("staged", "b.sql\n")
+    expect push("fix --files-from staged --files-from -", input: "a.c\n")
+      == CommandResult { stdout: "request: cy@x.test (1 file)\nrequest: ann@x.test (1 file)\n" }
+  })
+}
+
 test "nothing is sent if any input is wrong" with scenarios {
   with_tool(since => {
     write_file("bad", "* ann@x.test\n*.c bob\n")
