@@ -235,6 +235,42 @@ test "any series of pushes sends what a plain model says" (steps: List<Push>) wi
   })
 }
 
+// A way to give some of a change's files.
+type Source = operands | list_file | standard_input
+
+// Writes any lists, and returns the arguments and the input that give all of these files.
+fn give(groups: [(Source, List<File>)]) -> (Text, Text) {
+  var arguments = "", input = ""
+  for index, (source, files) in groups {
+    list = files.map(file => "{path_of(file)}\n").join("")
+    match source {
+      :operands => arguments.add(files.map(file => " '{path_of(file)}'").join(""))
+      :list_file => {
+        write_file("list{index}", list)
+        arguments.add(" --files-from list{index}")
+      }
+      :standard_input => {
+        input.add(list)
+        arguments.add(" --files-from -")
+      }
+    }
+  }
+
+  (arguments, input)
+}
+
+test "however the files are given, each one is reported once" (groups: List<(Source, List<File>)>)
+    with scenarios {
+  scenarios.run(main.main, autostart: false, files: [("OWNERS", "")], () => {
+    (arguments, input) = give(groups)
+    result = run_command("fix --from me@x.test --allow-empty{arguments}", input: input)
+    files = Set.of(groups.flat_map(((_, given)) => given)).keys()
+    expect result.exit_code == 0
+    expect result.stdout.lines().map(line => Text(line)).sorted()
+      == files.map(file => "unowned: {path_of(file)}").sorted()
+  })
+}
+
 // Returns each list of one to three of these.
 fn short_lists<T: Copy>(items: [T]) -> List<List<T>> {
   var lists = List<List<T>>()
