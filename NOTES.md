@@ -26,6 +26,7 @@
 - One bad line in the owners file, or one bad path, stops the run before anything is sent.
 - `./a` and `a` are one file, which is listed once, in the order given. A path can't be absolute, end
   in a slash or contain `..` as a name. The file needn't exist, since the change may delete it.
+- If any option but `--files-from` is repeated, the last one counts.
 - A list may have names in git's quotes. A name with a control character, a quote, a backslash or
   bytes that aren't UTF-8 is shown in those quotes.
 - A change is known by its exact name within one archive, whoever runs the tool. The name is one line

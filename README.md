@@ -31,7 +31,7 @@ After each push, give the change's name and **all** of its files, not just those
 | Option | |
 |-|-|
 | `--from ADDRESS` | Your address. It's required. |
-| `--files-from LIST` | Reads more files, one on each line. `-` is standard input. |
+| `--files-from LIST` | Reads more files, one on each line. `-` is standard input. It may be repeated. |
 | `--owners PATH` | The owners file. The default is `OWNERS`. |
 | `--archive DIR` | The folder for the archive, `sent.mbox`. The default is `.review-mail`. Keep it: reruns find their threads there. |
 | `--relay HOST:PORT` | The SMTP relay. The default is `localhost:25`. |

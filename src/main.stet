@@ -47,15 +47,15 @@ claim never uses Archive.discard_held except [
 
 // Mails each reviewer the changed files that they own.
 data Options {
-  change: ChangeName,           // the change's name, the same in each rerun
-  files: List<Text>,            // all of its files, from the top of the project
-  files_from: cli.FileOrDash?,  // read more files, one on each line
-  from: Text,                   // your mail address
-  owners: cli.File?,            // the owners file (default: OWNERS)
-  archive: cli.File?,           // the folder for sent.mbox (default: .review-mail)
-  relay: settings.Peer?,        // the SMTP relay (default: localhost:25)
-  allow_empty: Bool,            // accept a change with no files, and release everyone
-  dry_run: Bool,                // print who would get what, and send nothing
+  change: ChangeName,                // the change's name, the same in each rerun
+  files: List<Text>,                 // all of its files, from the top of the project
+  files_from: List<cli.FileOrDash>,  // read more files, one on each line
+  from: Text,                        // your mail address
+  owners: cli.File?,                 // the owners file (default: OWNERS)
+  archive: cli.File?,                // the folder for sent.mbox (default: .review-mail)
+  relay: settings.Peer?,             // the SMTP relay (default: localhost:25)
+  allow_empty: Bool,                 // accept a change with no files, and release everyone
+  dry_run: Bool,                     // print who would get what, and send nothing
 }
 
 Options is cli.Cli {
@@ -78,25 +78,32 @@ fn read_rules(path: Path) -> List<Rule> {
   owners.parse(text) catch e { fail InvalidInput { message: "{path.display()}: {e}" } }
 }
 
-// Returns each file once, in the order that they were given.
-fn read_paths(operands: [Text], list: cli.FileOrDash?) -> List<FilePath> {
+fn read_list(list: cli.FileOrDash) -> List<FilePath> {
+  claim if succeeds { changed_files.parse_list returned result }
+
+  changed_files.parse_list(io.reader_or_stdin(list.path()).read_all())
+}
+
+// Returns each file once: the operands, and then each list's, in the order that they were given.
+fn read_paths(operands: [Text], lists: [cli.FileOrDash]) -> List<FilePath> {
   claim if succeeds { has_no_repeats(result) }
 
-  // No file that was given is dropped, and no other is added.
+  // Every list is read. No file that was given is dropped, and no other is added.
   claim if succeeds {
-    (list is none or changed_files.parse_list returned _) and every path: FilePath {
+    every list in lists { read_list(list) returned _ }
+  }
+
+  claim if succeeds {
+    every path: FilePath {
       result.has(path)
         == ((any operand in operands { FilePath.parse(operand) returns path })
-          or any changed_files.parse_list(_) returned listed { listed.has(path) })
+          or any read_list(_) returned listed { listed.has(path) })
     }
   }
 
   {
     var paths = operands.map(operand => FilePath.parse(operand))
-    if list is some(named) {
-      paths += changed_files.parse_list(io.reader_or_stdin(named.path()).read_all())
-    }
-
+    for list in lists { paths += read_list(list) }
     Set.of(paths).keys()
   } catch e {
     fail InvalidInput { message: "{e}" }
