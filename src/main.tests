@@ -118,6 +118,15 @@ test "nothing is sent if any input is wrong" with scenarios {
   })
 }
 
+test "a name that begins with a byte-order mark isn't taken for the name after it" with scenarios {
+  with_tool(since => {
+    expect push("fix b.sql").exit_code == 0
+    expect push("\u{feff}fix a.c").exit_code == 2
+    expect push("fix b.sql") == CommandResult { stdout: "request: cy@x.test (1 file)\n" }
+    expect inbox(since, "ann").is_empty()
+  })
+}
+
 test "a relay that's down is reported, with everyone who wasn't mailed" with scenarios {
   with_tool(_ => {
     set_peer("smtp", :down)
