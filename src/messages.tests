@@ -52,6 +52,17 @@ test "a message is recognized, whatever its change is called" (name: ChangeName,
   check_recognized(name, kind)
 }
 
+test "every character up to U+FFFF that a name may have is read back, wherever it is in the name" {
+  var lost = List<Text>()
+  for code in 0..=0xffff {
+    char = Char.of(u32(code)) else continue
+    name = ChangeName.of("{char}a{char}a{char}") else continue
+    if recognize(written(name, request([])), name) is none { lost.push(code.hex(4)) }
+  }
+
+  expect lost == []
+}
+
 test "a name that a header has to encode or fold is recognized" {
   check_recognized(
     each("a  b", "=?utf-8?q?a?=", "\u{a0}café\u{a0}", "x".repeat(2000), "word ".repeat(50) + "end"),
