@@ -30,7 +30,7 @@
 - A list may have names in git's quotes. A name with a control character, a quote, a backslash or
   bytes that aren't UTF-8 is shown in those quotes.
 - A change is known by its exact name within one archive, whoever runs the tool. The name is one line
-  with no space at either end.
+  with no space at either end, and can't begin with a byte-order mark.
 - If the relay refuses one message, the others are still sent, and the refused one counts as never
   sent. If it can't be used at all, or doesn't confirm a message, or the disk fails, the rest aren't
   tried. Each message that wasn't sent, or was sent but not archived, is named on standard error.

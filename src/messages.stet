@@ -5,8 +5,10 @@ import ./changed_files { FilePath }
 import ./owners { Reviewer }
 import ./planning { Kind, Letter, Sent }
 
+// Reruns read the name back from a header, which would drop a byte-order mark at its start.
 pub type ChangeName = Text
-  where is_change_name(it), "has to be one line of text, with no space at either end"
+  where is_change_name(it), "has to be one line of text, with no space at either end",
+    not it.starts_with("\u{feff}"), "can't begin with a byte-order mark"
 
 fn is_change_name(text: Str) -> Bool {
   not text.is_empty() and text == text.trim() and not text.chars.any(c => c.is_unsafe_to_print())
