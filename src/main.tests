@@ -4,7 +4,7 @@ import extra/mbox
 import extra/mime
 import server/scenarios {
   power_loss, read_file, Checkpoint, CommandResult, OutgoingCall, checkpoint, mail_relay_address,
-  read_file_bytes, remove_file, run_command, set_disk_fault, set_peer, write_file,
+  main_host, read_file_bytes, remove_file, run_command, set_disk_fault, set_peer, write_file,
 }
 
 const archive_file = ".review-mail/sent.mbox"
@@ -392,6 +392,20 @@ test "a confirmed message isn't repeated because a mail program has added to the
     expect push("other d.txt") == CommandResult { stdout: "unowned: d.txt\n" }
     expect read_file(archive_file) == whole and read_file(pending_file) is none
     expect mailed_ids(since).size == mail_count
+  })
+}
+
+test "a confirmed release isn't repeated because the archive couldn't take it" with scenarios {
+  with_tool(since => {
+    for _ in 0..3 { expect push("fix a.c").exit_code == 0 }
+    size = (read_file(archive_file) else "").size
+    main_host().edit_disk(disk => { disk.max_file_size = size })
+    for _ in 0..3 { expect push("fix --allow-empty").exit_code == 1 }
+
+    main_host().edit_disk(disk => { disk.max_file_size = 2 * size })
+    expect push("fix --allow-empty").exit_code == 0
+    expect inbox(since, "ann").count(is_release) == 1
+    expect archived_ids() == mailed_ids(since)
   })
 }
 
