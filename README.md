@@ -92,6 +92,8 @@ through when the relay and the disk work.
 **The archive** (src/archive.stet). It's proved that:
 - No message is handed to the relay until it's saved in `pending.json`. It stays there until it's been
   refused, or its entry is in `sent.mbox` and synced.
+- A message that the relay confirms is saved as confirmed before it's archived, and recovery never
+  sends such a message again.
 - The tool only adds to `sent.mbox`, apart from the cut that recovery makes. That cut takes only the
   held message's own entry, or what a crash left of it, and only once the message is saved as confirmed.
 - When recovery succeeds, every byte that the file had is still in its place, apart from zeros in that
@@ -102,7 +104,7 @@ they say. Those take back their own bytes if a write or a sync fails. It's only 
 reads back as its message, and that a kill, a power cut or a failing disk loses nothing.
 
 **The tests** compare series of runs with a model, on generated paths and patterns, and with a relay
-that refuses, loses and garbles. They run two at once, and simulate kills, power cuts and failing
-disks. Scripts try the built tool with 100,000 files, with STARTTLS and a login, with TLS from the
+that refuses, loses and garbles. They run two at once, edit the archive during a run, and simulate
+kills, power cuts and full or failing disks. Scripts try the built tool with 100,000 files, with STARTTLS and a login, with TLS from the
 start, and against git's reading of the patterns. The last two are skipped on a machine where they
 can't listen on port 465, or that has no git.

@@ -10,8 +10,8 @@ import extra/mbox
 import ./messages { Outgoing }
 import ./planning { Sent }
 
-// `offset` is where the message's entry belongs in sent.mbox. `is_confirmed` is set by a recovery
-// that has found the entry begun, which shows that the relay took the message.
+// `offset` is where the message's entry belongs in sent.mbox. `is_confirmed` is set once the relay
+// is known to have taken the message, which is then never sent again.
 data Pending { outgoing: Outgoing, offset: Size, is_confirmed: Bool = false }
 
 Pending is Json { is_saved = true }
@@ -28,6 +28,9 @@ pub unique type Archive { folder: Path, log: io.Appender }
 
 fn mbox_path(folder: Path) -> Path { "{folder}/sent.mbox" }
 fn pending_path(folder: Path) -> Path { "{folder}/pending.json" }
+
+// What pending.json becomes if the relay confirms. It's never read, so it's harmless after a crash.
+fn draft_path(folder: Path) -> Path { "{folder}/pending.draft" }
 
 pub spec fn Archive.is_untouched(self) -> Bool { @log.added.is_empty() }
 
@@ -199,8 +202,8 @@ pub fn Archive.recover(edit self) -> Outgoing? {
 
   // An entry is only begun once the relay has confirmed.
   if ends_with_entry(@log.file, held) {
-    // Even a whole one may not have reached the disk, so it's written again. The cut removes the
-    // only sign of the confirmation, so that has to be saved first.
+    // Even a whole one may not have reached the disk, so it's written again. If an older build
+    // began it, the cut removes the only sign of the confirmation, so that has to be saved first.
     @save(Pending { ..held, is_confirmed: true })
     @log.cut_to(held.offset)
     @add(held.outgoing)
@@ -208,7 +211,8 @@ pub fn Archive.recover(edit self) -> Outgoing? {
     @log.sync()
     @discard_held()
   } else if held.is_confirmed {
-    @hold(held.outgoing, is_confirmed: true)
+    @end_last_line()
+    @save(Pending { ..held, offset: @log.size })
     @add(held.outgoing)
   } else {
     return held.outgoing
@@ -217,24 +221,56 @@ pub fn Archive.recover(edit self) -> Outgoing? {
   none
 }
 
-// Saves a message that's about to be sent, or if it's confirmed, about to be added.
-pub fn Archive.hold(edit self, outgoing: Outgoing, is_confirmed: Bool = false) {
+// An editor may have dropped the last line ending, and an entry has to start on a new line.
+fn Archive.end_last_line(edit self) {
   claim if succeeds { (old @log.added).is_prefix_of(@log.added) }
   claim if succeeds {
     @log.size - @log.added.size == old @log.size - (old @log.added).size
   }
 
-  claim if succeeds {
-    Archive.save(_, Pending { outgoing, offset: @log.size, is_confirmed }) returned _
-  }
-
-  // An editor may have dropped the last line ending, and an entry has to start on a new line.
   if @log.size > 0 and @log.file.read_exact(@log.size - 1, 1) != "\n".bytes {
     @log.add("\n\n")
     @log.sync()
   }
+}
 
-  @save(Pending { outgoing, offset: @log.size, is_confirmed })
+// Saves a message that's about to be sent. It also writes the message as confirmed, in a draft, so
+// that `confirm` will work even if the disk is full by then.
+pub fn Archive.hold(edit self, outgoing: Outgoing) {
+  claim if succeeds {
+    Archive.save(_, Pending { outgoing, offset: @log.size }) returned _
+  }
+
+  claim if succeeds {
+    any io.stage(_, saved, at, _) returned _ {
+      at == draft_path(@folder)
+        and json.spells(saved, Pending { outgoing, offset: @log.size, is_confirmed: true })
+    }
+  }
+
+  claim before io.remove(path, _) { path == draft_path(old @folder) }
+
+  @end_last_line()
+  held = Pending { outgoing, offset: @log.size }
+  io.remove(draft_path(@folder), durable: false)
+  io.stage(
+    pending_path(@folder),
+    json.encode(Pending { ..held, is_confirmed: true }),
+    at: draft_path(@folder),
+  )
+
+  @save(held)
+}
+
+// Records that the relay has taken the held message.
+pub fn Archive.confirm(self) {
+  claim before io.rename(from, to, is_durable) {
+    from == draft_path(@folder) and to == pending_path(@folder) and is_durable
+  }
+
+  claim if succeeds { io.rename returned _ }
+
+  io.rename(draft_path(@folder), pending_path(@folder))
 }
 
 fn Archive.save(self, held: Pending) {
@@ -262,9 +298,10 @@ pub fn Archive.add(edit self, outgoing: Outgoing) {
 }
 
 pub fn Archive.discard_held(self) {
-  claim before io.remove(path, _) { path == pending_path(@folder) }
+  claim before io.remove(path, _) { path == pending_path(@folder) or path == draft_path(@folder) }
 
   io.remove(pending_path(@folder))
+  io.remove(draft_path(@folder), durable: false)
 }
 
 pub fn Archive.held_file_name(self) -> Text { pending_path(@folder).display() }

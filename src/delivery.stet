@@ -171,12 +171,17 @@ fn finish_earlier_run(relay: Relay, edit archive: Archive) -> Bool {
 fn deliver(relay: Relay, edit archive: Archive, outgoing: Outgoing) {
   // The relay never gets a message that isn't on the disk, and only one that it took is archived.
   claim before Transfer.finish(_, text) {
-    last Archive.hold(_, held, false) returned _ and held.text == text
+    last Archive.hold(_, held) returned _ and held.text == text
   }
 
   claim before Archive.add(_, added) {
     last Transfer.finish(_, text) returned _ and text == added.text
   }
+
+  // A message is saved as confirmed just when the relay has taken it, and before it's archived.
+  claim before Archive.confirm(_) { Transfer.finish returned _ }
+  claim after Transfer.finish(_, _) returned _ { Archive.confirm called }
+  claim before Archive.add(_, _) { Archive.confirm returned _ }
 
   claim if succeeds { Archive.add returned _ }
   claim never uses Archive.discard_held except [Archive.add]
@@ -192,5 +197,10 @@ fn deliver(relay: Relay, edit archive: Archive, outgoing: Outgoing) {
   transfer = relay.begin(outgoing.sender.address(), outgoing.to.address())
   archive.hold(outgoing)
   transfer.finish(outgoing.text)
-  archive.add(outgoing) catch e { fail NotArchived { reason: "{e}" } }
+  {
+    archive.confirm()
+    archive.add(outgoing)
+  } catch e {
+    fail NotArchived { reason: "{e}" }
+  }
 }

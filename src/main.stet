@@ -19,7 +19,8 @@ claim never uses delivery.deliver except [delivery.send_letter, delivery.finish_
 claim never uses delivery.send_letter except [send_letters]
 claim never uses send_letters except [send]
 
-// Nothing but recovery cuts sent.mbox, and nothing but pending.json is replaced or removed.
+// Nothing but recovery cuts sent.mbox, and nothing but pending.json and its draft is replaced or
+// removed.
 claim never uses files except [
   files.read,
   io.File.lock,
@@ -29,15 +30,20 @@ claim never uses files except [
   io.Appender.sync,
   io.Appender.cut_to,
   io.save,
+  io.stage,
+  io.rename,
   io.remove,
 ]
 
 claim never uses io.Appender.cut_to except [Archive.recover]
 claim never uses io.save except [Archive.save]
-claim never uses io.remove except [Archive.discard_held]
+claim never uses io.stage except [Archive.hold]
+claim never uses io.rename except [Archive.confirm]
+claim never uses io.remove except [Archive.hold, Archive.discard_held]
 
 // A held message is only replaced or dropped by the functions whose claims say when.
 claim never uses Archive.save except [delivery.deliver, Archive.recover]
+claim never uses Archive.confirm except [delivery.deliver]
 
 claim never uses Archive.discard_held except [
   delivery.deliver,
