@@ -195,6 +195,26 @@ test "two runs at once start one thread, and send one release" with scenarios {
   })
 }
 
+test "a run waits for one that's sending, even if sent.mbox has been replaced" with scenarios {
+  with_tool(since => {
+    expect push("fix a.c").exit_code == 0
+    archived = read_file(archive_file) else panic("it has been archived")
+    set_peer("smtp", :slow(10s))
+    _ = tasks.all(
+      () => push("fix --allow-empty"),
+      () => {
+        _ = tasks.sleep(1s)
+        remove_file(archive_file)
+        write_file(archive_file, archived)
+        expect push("fix --allow-empty").exit_code == 0
+      },
+    )
+
+    expect inbox(since, "ann").map(is_release) == [false, true]
+    expect archived_ids() == mailed_ids(since)
+  })
+}
+
 test "other mail in the archive is kept, even with no final line ending" with scenarios {
   with_tool(since => {
     reply = "From ann@x.test Thu Jan  7 08:00:00 2027\nMessage-ID: <reply@x.test>\n\nFine"
