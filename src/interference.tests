@@ -87,3 +87,11 @@ test "once a release is in the archive, a kill and a mail program's edit don't r
     each(Edit.all).apply()
   })
 }
+
+test "whenever the archive is edited and a second run starts, a release is sent once"
+    with scenarios {
+  check_released_once(() => release_with(_ => {
+    each(Edit.all).apply()
+    _ = push("")
+  }))
+}
