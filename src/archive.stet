@@ -24,7 +24,8 @@ Damaged is Shown {
 }
 
 // While one run has the archive open, others wait, so no two can plan from the same history.
-pub unique type Archive { folder: Path, log: io.Appender }
+// `turn` locks the folder, since the log's own lock is lost if a mail program replaces sent.mbox.
+pub unique type Archive { folder: Path, turn: io.Lock, log: io.Appender }
 
 fn mbox_path(folder: Path) -> Path { "{folder}/sent.mbox" }
 fn pending_path(folder: Path) -> Path { "{folder}/pending.json" }
@@ -38,7 +39,8 @@ pub fn Archive.open(folder: Path) -> Archive {
   claim if succeeds { result.is_untouched() }
 
   io.make_folders(folder)
-  Archive { folder, log: io.open_appender(mbox_path(folder)) }
+  turn = io.lock("{folder}/")
+  Archive { folder, turn, log: io.open_appender(mbox_path(folder)) }
 }
 
 // Returns the messages about one change, oldest first. A held message counts as sent, so the

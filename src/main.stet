@@ -23,6 +23,7 @@ claim never uses send_letters except [send]
 // removed.
 claim never uses files except [
   files.read,
+  io.lock,
   io.File.lock,
   io.make_folders,
   io.open_appender,
