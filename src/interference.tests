@@ -80,6 +80,16 @@ test "however little room the disk has, a release is sent once" with scenarios {
   })
 }
 
+test "whichever one change to the disk fails, a release is sent once" with scenarios {
+  check_released_once(() => {
+    count = each(0..=max_operations)
+    main_host().edit_disk(disk => { disk.failing_changes = [count] })
+    _ = push("")
+    left = main_host().edit_disk(disk => replace(edit disk.failing_changes, []))
+    if count == max_operations { expect not left.is_empty() }  // So no change was left out.
+  })
+}
+
 test "once a release is in the archive, a kill and a mail program's edit don't repeat it"
     with scenarios {
   check_released_once(() => {
