@@ -36,8 +36,8 @@
   tried. Each message that wasn't sent, or was sent but not archived, is named on standard error.
 - While an unconfirmed message can't be sent again, nothing else is sent from that archive. Removing
   `pending.json` gives up on it. A dry run counts it as sent.
-- A message that the relay has confirmed isn't sent again, unless the run is killed or the disk breaks
-  before it can note that in `pending.json`. A full disk doesn't stop it. If the run didn't finish
-  archiving the message, and a mail program then rewrites the archive, it may be archived twice.
+- A message that the relay has confirmed isn't sent again, even if the disk is full, unless the run is
+  cut off or the disk breaks before that's recorded. If the run didn't finish archiving the message,
+  and a mail program then rewrites the archive, it may be archived twice.
 - Runs that share an archive take turns. Other mail in the archive is kept and ignored, but a damaged
   message about the change stops the run.

@@ -92,8 +92,8 @@ through when the relay and the disk work.
 **The archive** (src/archive.stet). It's proved that:
 - No message is handed to the relay until it's saved in `pending.json`. It stays there until it's been
   refused, or its entry is in `sent.mbox` and synced.
-- A message that the relay confirms is saved as confirmed before it's archived, and recovery never
-  sends such a message again.
+- When the relay confirms a message, the run tries both to note that in `pending.json` and to archive
+  it. Recovery never sends a message that's noted as confirmed.
 - The tool only adds to `sent.mbox`, apart from the cut that recovery makes. That cut takes only the
   held message's own entry, or what a crash left of it, and only once the message is saved as confirmed.
 - When recovery succeeds, every byte that the file had is still in its place, apart from zeros in that

@@ -204,8 +204,8 @@ pub fn Archive.recover(edit self) -> Outgoing? {
 
   // An entry is only begun once the relay has confirmed.
   if ends_with_entry(@log.file, held) {
-    // Even a whole one may not have reached the disk, so it's written again. If an older build
-    // began it, the cut removes the only sign of the confirmation, so that has to be saved first.
+    // Even a whole one may not have reached the disk, so it's written again. The cut may remove
+    // the only sign of the confirmation, so that has to be saved first.
     @save(Pending { ..held, is_confirmed: true })
     @log.cut_to(held.offset)
     @add(held.outgoing)

@@ -178,10 +178,11 @@ fn deliver(relay: Relay, edit archive: Archive, outgoing: Outgoing) {
     last Transfer.finish(_, text) returned _ and text == added.text
   }
 
-  // A message is saved as confirmed just when the relay has taken it, and before it's archived.
+  // Only a message that the relay took is saved as confirmed. That's tried first, and then it's
+  // archived whether that worked or not.
   claim before Archive.confirm(_) { Transfer.finish returned _ }
-  claim after Transfer.finish(_, _) returned _ { Archive.confirm called }
-  claim before Archive.add(_, _) { Archive.confirm returned _ }
+  claim before Archive.add(_, _) { Archive.confirm called }
+  claim after Transfer.finish(_, _) returned _ { Archive.add called }
 
   claim if succeeds { Archive.add returned _ }
   claim never uses Archive.discard_held except [Archive.add]
@@ -197,10 +198,9 @@ fn deliver(relay: Relay, edit archive: Archive, outgoing: Outgoing) {
   transfer = relay.begin(outgoing.sender.address(), outgoing.to.address())
   archive.hold(outgoing)
   transfer.finish(outgoing.text)
-  {
-    archive.confirm()
-    archive.add(outgoing)
-  } catch e {
-    fail NotArchived { reason: "{e}" }
-  }
+
+  // Its entry in the archive also shows that it was confirmed, so either of these prevents a
+  // repeat.
+  archive.confirm() catch _ {}
+  archive.add(outgoing) catch e { fail NotArchived { reason: "{e}" } }
 }

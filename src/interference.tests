@@ -13,6 +13,9 @@ with FakeRelay = Mailroom.new()
 const archive_file = ".review-mail/sent.mbox"
 const max_operations = 120
 
+// Long enough for a second run to finish, and too short for the paused operation to time out.
+const max_pause = 1s
+
 fn push(files: Str) -> CommandResult {
   run_command("--from me@x.test --relay localhost:{relay_port} fix --allow-empty {files}")
 }
@@ -61,7 +64,7 @@ fn check_released_once(drop_her: fn()) {
 // Makes the run that releases Ann, and calls `interfere` with that run's process during it.
 fn release_with(interfere: concurrent fn(Int)) {
   operation = each(1..=max_operations)
-  (_, outcome) = sim.pause_at_file_operation(operation, 1m, () => push(""), interfere)
+  (_, outcome) = sim.pause_at_file_operation(operation, max_pause, () => push(""), interfere)
   if operation == max_operations { expect outcome is none }  // So no operation was left out.
 }
 
