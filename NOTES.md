@@ -7,7 +7,28 @@
   reported as unowned, with their name, so that the author can find someone. To ask them again, run
   the tool under a new name for the change.
 - **Should a rerun with the same list of files send anything?** It does here, to every owner, since
-  a push can change the files without changing their names.
+  a push can change the files without changing their names. So rerunning after one refusal mails
+  everyone else again, and an address that's gone for good makes every run exit with 1. The
+  alternative is to skip a reviewer whose list is the same.
+- **Should a release need a flag, or a confirmation?** It's final, and only a wholly empty list of
+  files is refused. Each of these slips releases a reviewer, with exit code 0:
+  - an owners file that's empty, or a list that's empty or cut short when other files are given
+  - an owners line whose address is on the next line, or follows a no-break space, or whose pattern
+    can't match, as `./db/` can't
+  - all of the files in one quoted argument, an argument in git's quotes, or the lines of
+    `git status --short`, each of which is taken as a file's name
+- **Should `lib/` match a submodule named lib?** It doesn't, since each given path is taken as a file.
+  `lib` matches both.
+- **Should a held message stop every change in the archive?** It does, even if the relay will never
+  take it, until someone removes `pending.json`. A dry run doesn't show that it will be sent again.
+  The alternative is to hold up only that reviewer's thread, and to list it in a dry run.
+- **Can everything in the archive's folder be trusted?** It is here. Mail that's added to `sent.mbox`
+  can release a reviewer by copying the tool's headers, or hide the next message by a false
+  Content-Length. Whatever is in `pending.json` is mailed with the user's login, even if it came with
+  a checkout. The alternative is to sign both with a key that's kept elsewhere.
+- **Should the tool notice when messages have been removed from the archive?** It doesn't. A thread
+  then goes on from the earliest one that's left, and a lost release no longer counts. The alternative
+  is a second record to check the archive against.
 
 ## Rules that must always hold
 1. My message lists exactly the changed files whose last matching pattern names me.
@@ -40,4 +61,4 @@
   cut off or the disk breaks before that's recorded. If the run didn't finish archiving the message,
   and a mail program then rewrites the archive, it may be archived twice.
 - Runs that share an archive take turns. Other mail in the archive is kept and ignored, but a damaged
-  message about the change stops the run.
+  message stops the run if its `X-Review-Change` header still names the change.

@@ -43,11 +43,12 @@ the relay is on this machine and there's no login.
 
 It exits with 0 if every message was sent, even if some files are unowned. 1 means that a message
 wasn't sent, confirmed or archived, so run it again. 2 means that an input is wrong, and nothing was
-sent.
+sent. 101 or 141 means that its report couldn't be printed, and mail may have gone out.
 
 If a run is cut off as the relay is taking a message, nobody can tell whether it arrived. It waits in
 `pending.json` beside the archive, and the next run sends it again with the same Message-ID. So a
-reviewer may get two copies of one message, though many mailboxes show only one.
+reviewer may get two copies of one message, though many mailboxes show only one. A dry run doesn't
+list that message.
 
 ## What's proved, and what's tested
 
@@ -60,7 +61,8 @@ messages, it's proved that:
   hasn't been released, gets one release notice. Nobody else gets anything.
 - Each message refers to the first one that its reviewer was sent, if there was one.
 
-Reading the owners file and the files' names, and what a pattern matches, are only tested.
+Reading the command line, the owners file and the files' names, and what a pattern matches, are only
+tested.
 
 **Any series of runs** (src/series.stet), however the owners and files change, and even if runs send
 only part of their plans. It's proved that:
@@ -82,7 +84,7 @@ archive is only tested. An unconfirmed message and its repeats count as one mess
 - The SMTP client gets the mail that was written for the planned message. Its envelope and its To name
   that reviewer alone, its In-Reply-To and References have the plan's first Message-ID, and a request's
   text is its opening and then a line for each of the plan's files.
-- A dry run sends nothing and writes no file.
+- A dry run sends nothing and writes no file. What it prints is only tested.
 
 The wording of the mail and the report, how a name is quoted, and the talk with the relay are only
 tested. That includes TLS, the login, and telling a refusal from an unclear answer. That the client's
@@ -101,10 +103,11 @@ through when the relay and the disk work.
 
 These assume that no other program changes the file during the run, and that std's file calls do as
 they say. Those take back their own bytes if a write or a sync fails. It's only tested that an entry
-reads back as its message, and that a kill, a power cut or a failing disk loses nothing.
+reads back as its message, that runs take turns, and that a kill, a power cut or a failing disk loses
+nothing.
 
 **The tests** compare series of runs with a model, on generated paths and patterns, and with a relay
 that refuses, loses and garbles. They run two at once, edit the archive during a run, and simulate
-kills, power cuts and full or failing disks. Scripts try the built tool with 100,000 files, with STARTTLS and a login, with TLS from the
-start, and against git's reading of the patterns. The last two are skipped on a machine where they
-can't listen on port 465, or that has no git.
+kills, power cuts and full or failing disks. Scripts try the built tool with 100,000 files, with
+STARTTLS and a login, with TLS from the start, and against git's reading of the patterns. The last
+two are skipped on a machine where they can't listen on port 465, or that has no git.
