@@ -1,0 +1,41 @@
+// These tests make the typing slips that could release a reviewer for good.
+import server/scenarios { CommandResult, read_file, run_command, write_file }
+import ./fake_relay { FakeRelay, Mailroom, relay_port }
+import ./main
+
+with FakeRelay = Mailroom.new()
+
+const owners_text = "* ann@x.test\n/db/ bob@x.test\n"
+const both_files = "a.c db/u.sql"
+const archive_file = ".review-mail/sent.mbox"
+
+fn with_owners(text: Str, scene: fn()) {
+  files: [(Str, [u8])] = [("OWNERS", text)]
+  scenarios.run(main.main, autostart: false, files: files, beside: fake_relay.serve, () => scene())
+}
+
+fn push(arguments: Str) -> CommandResult {
+  run_command("fix --from me@x.test --relay localhost:{relay_port} {arguments}")
+}
+
+// Mails Ann and Bob, and then reruns with these inputs. That has to be refused, in a dry run too.
+fn check_refused(owners: Str, arguments: Str, reason: Str) {
+  with_owners(owners_text, () => {
+    expect push(both_files).exit_code == 0
+    archived = read_file(archive_file)
+    write_file("OWNERS", owners)
+    expect push("{each("", "--dry-run")} {arguments}")
+      == CommandResult { exit_code: 2, stderr: "review-mail: {reason}\n" }
+    expect FakeRelay.mails().size == 2 and read_file(archive_file) == archived
+    expect read_file(".review-mail/pending.json") is none
+  })
+}
+
+test "a pattern that no file can match is refused" with scenarios {
+  pattern = each("./db/", "../db/", "/db/.", "/db//", "/")
+  check_refused(
+    "* ann@x.test\n{pattern} bob@x.test\n",
+    both_files,
+    "OWNERS: line 2: \"{pattern}\" can't match a file (it has . or .. as a name, or an empty name)",
+  )
+}
