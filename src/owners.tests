@@ -1,3 +1,5 @@
+import ./changed_files { FilePath }
+
 fn owners(text: Str, path: Str) -> Text {
   owners_of(parse(text), path).map(reviewer => Text(reviewer)).join(" ")
 }
@@ -43,6 +45,28 @@ test "a bad line is refused, with its number" {
   expect parse("{each("!a", "[a", "[[:nope:]]")} ann@x.test") fails InvalidLine {
     problem: :bad_pattern(_),
     ..,
+  }
+}
+
+// A piece of a pattern, and some text that it matches.
+table Piece     | written: Str | sample: Str {
+  letter        | "a"          | "a"
+  star          | "*"          | "a"
+  dot           | "."          | "."
+  slash         | "/"          | "/"
+  escaped_dot   | `\.`         | "."
+  escaped_slash | `\/`         | "/"
+  backslash     | `\\`         | `\`
+}
+
+test "a short pattern is accepted just when some file can match it" {
+  pieces = List.filled_by(each(1..=4), _ => each(Piece.all))
+  pattern = pieces.map(piece => piece.written).join("")
+  file = pieces.map(piece => piece.sample).join("").trim_prefix("/").trim_suffix("/") + "/file"
+  if FilePath.of(file) is not none and glob.parse_gitignore(pattern).ignores(file, false) {
+    expect matches(pattern, file)
+  } else {
+    expect parse("{pattern} ann@x.test") fails InvalidLine { line_number: 1, .. }
   }
 }
 
