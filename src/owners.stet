@@ -1,6 +1,7 @@
 // The owners file, which says who reviews each path.
 import glob
 import smtp
+import ./changed_files { FilePath }
 
 // A reviewer's address. It's in lower case, so that two spellings are one reviewer with one thread.
 pub type Reviewer = distinct Text where is_reviewer(it)
@@ -21,13 +22,16 @@ pub type Rule { pattern: glob.Gitignore, pub readonly reviewers: List<Reviewer> 
 // A pattern matches a path if it names the file itself, or any folder above it.
 pub fn Rule.matches(self, path: Str) -> Bool { @pattern.ignores(path, false) }
 
-pub type Problem = bad_pattern(Text) | bad_address(Text)
+pub type Problem = bad_pattern(Text) | impossible_path(Text) | bad_address(Text)
 pub data InvalidLine { line_number: Int, problem: Problem }
 
 InvalidLine is Shown {
   fn text(self) -> LogLine {
     match @problem {
       :bad_pattern(word) => "line {@line_number}: {word} isn't a valid pattern"
+      :impossible_path(word) => {
+        "line {@line_number}: no file can match {word} (a name can't be empty, . or ..)"
+      }
       :bad_address(word) => "line {@line_number}: {word} isn't a mail address"
     }
   }
@@ -55,6 +59,7 @@ fn parse_rule(line: Str) -> Rule {
 
   // parse_gitignore would take a malformed pattern as one that matches nothing.
   if glob.GitPattern.parse(pattern) is none { fail Problem.bad_pattern(pattern) }
+  if not is_spelled_as_path(pattern) { fail Problem.impossible_path(pattern) }
 
   var reviewers = List<Reviewer>()
   for word in line[end..].words() {
@@ -63,6 +68,13 @@ fn parse_rule(line: Str) -> Rule {
   }
 
   Rule { pattern: glob.parse_gitignore(pattern), reviewers }
+}
+
+// Files are matched by their one spelling, so a pattern such as ./db/ or db//a would never match.
+// A slash at either end only says how to match, and escaping a dot or a slash changes nothing.
+fn is_spelled_as_path(pattern: Str) -> Bool {
+  path = pattern.trim_prefix("/").trim_suffix("/").replace(`\.`, ".").replace(`\/`, "/")
+  FilePath.of(path) is not none
 }
 
 // A pattern ends at the first blank that no backslash escapes.

@@ -1,5 +1,3 @@
-import ./changed_files { FilePath }
-
 fn owners(text: Str, path: Str) -> Text {
   owners_of(parse(text), path).map(reviewer => Text(reviewer)).join(" ")
 }
@@ -27,6 +25,7 @@ test "patterns are read as in a .gitignore file" {
   expect matches("src/**/*.c", "src/a.c") and matches("src/**/*.c", "src/db/old/a.c")
   expect not matches("src", "src2/a") and not matches("src", "SRC/a")
   expect matches(`my\ notes/`, "my notes/a") and matches(`\#a`, "#a")
+  expect matches(".github/", ".github/ci.yml") and matches("..data", "k/..data")
   expect matches(`a\\`, `a\`) and matches(`a\ `, "a ")
 }
 

@@ -32,10 +32,10 @@ fn check_refused(owners: Str, arguments: Str, reason: Str) {
 }
 
 test "a pattern that no file can match is refused" with scenarios {
-  pattern = each("./db/", "../db/", "/db/.", "/db//", "/")
+  pattern = each("./db/", "/db/.", "/db//", "/", "../db/")
   check_refused(
     "* ann@x.test\n{pattern} bob@x.test\n",
     both_files,
-    "OWNERS: line 2: \"{pattern}\" can't match a file (it has . or .. as a name, or an empty name)",
+    "OWNERS: line 2: no file can match {pattern} (a name can't be empty, . or ..)",
   )
 }
