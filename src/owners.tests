@@ -69,6 +69,22 @@ test "a short pattern is accepted just when some file can match it" {
   }
 }
 
+// Outside a comment, an address is a reviewer, or else the file is refused.
+fn check_address_is_kept(gap: Str) {
+  if gap.has('#') { return }
+  rules = parse("/db/{gap}bob@x.test\n") catch _ { return }
+  expect rules.any(rule => rule.reviewers.any(reviewer => Text(reviewer).ends_with("bob@x.test")))
+}
+
+test "whatever comes between a pattern and an address, the address isn't lost" (gap: Text) {
+  check_address_is_kept(gap)
+}
+
+test "no kind of space or line ending hides an address" {
+  gap = Char.of(u32(each(0..=0x3000))) else panic("the surrogates come later")
+  for before in ["", " ", `\`] { check_address_is_kept("{before}{gap}") }
+}
+
 test "no text makes the parser panic" (text: Text, path: Text) {
   rules = parse(text) catch _ { return }
   _ = owners_of(rules, path)
