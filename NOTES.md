@@ -13,7 +13,6 @@
 - **Should a release need a flag, or a confirmation?** It's final, and only a wholly empty list of
   files is refused. Each of these slips releases a reviewer, with exit code 0:
   - an owners file that's empty, or a list that's empty or cut short when other files are given
-  - an owners line whose address is on the next line, or follows a no-break space
   - all of the files in one quoted argument, an argument in git's quotes, or the lines of
     `git status --short`, each of which is taken as a file's name
 - **Should `lib/` match a submodule named lib?** It doesn't, since each given path is taken as a file.
@@ -46,6 +45,7 @@
 - A pattern is refused if it has `.` or `..` as a whole name, has two slashes in a row or is just `/`,
   since no file can match it. Escaping the dots or slashes doesn't help. `.github/` and `..data` are
   valid.
+- An `@` in a pattern has to be written `\@`. A bare one is refused, even if the line has reviewers.
 - One bad line in the owners file, or one bad path, stops the run before anything is sent.
 - `./a` and `a` are one file, which is listed once, in the order given. A path can't be absolute, end
   in a slash or contain `..` as a name. The file needn't exist, since the change may delete it.

@@ -13,6 +13,8 @@ your PATH. At the top of your project, write a file named OWNERS:
     /db/      bob@example.com cy@example.com
     *.lock    # nobody owns these
 
+An `@` in a pattern has to be written `\@`, as in `*\@2x.png`, so that it can't be a stray address.
+
 After each push, give the change's name and **all** of its files, not just those in that push:
 
     $ review-mail fix-login src/login.c db/users.sql deps.lock --from me@example.com

@@ -22,7 +22,7 @@ pub type Rule { pattern: glob.Gitignore, pub readonly reviewers: List<Reviewer> 
 // A pattern matches a path if it names the file itself, or any folder above it.
 pub fn Rule.matches(self, path: Str) -> Bool { @pattern.ignores(path, false) }
 
-pub type Problem = bad_pattern(Text) | impossible_path(Text) | bad_address(Text)
+pub type Problem = bad_pattern(Text) | impossible_path(Text) | bare_at(Text) | bad_address(Text)
 pub data InvalidLine { line_number: Int, problem: Problem }
 
 InvalidLine is Shown {
@@ -31,6 +31,9 @@ InvalidLine is Shown {
       :bad_pattern(word) => "line {@line_number}: {word} isn't a valid pattern"
       :impossible_path(word) => {
         "line {@line_number}: no file can match {word} (a name can't be empty, . or ..)"
+      }
+      :bare_at(word) => {
+        "line {@line_number}: {word} is read as a pattern, not a reviewer, so write its @ as \\@"
       }
       :bad_address(word) => "line {@line_number}: {word} isn't a mail address"
     }
@@ -54,8 +57,11 @@ pub fn parse(text: Str) -> List<Rule> {
 }
 
 fn parse_rule(line: Str) -> Rule {
-  end = pattern_end(line)
+  end = find_unescaped(line, byte => byte.is_space()) else line.size
   pattern = line[..end]
+
+  // An address that has strayed from its place can't be told from a name such as logo@2x.png.
+  if find_unescaped(pattern, byte => byte == '@') is not none { fail Problem.bare_at(pattern) }
 
   // parse_gitignore would take a malformed pattern as one that matches nothing.
   if glob.GitPattern.parse(pattern) is none { fail Problem.bad_pattern(pattern) }
@@ -77,15 +83,15 @@ fn is_spelled_as_path(pattern: Str) -> Bool {
   FilePath.of(path) is not none
 }
 
-// A pattern ends at the first blank that no backslash escapes.
-fn pattern_end(line: Str) -> Size {
+// Finds the first wanted byte that no backslash escapes.
+fn find_unescaped(text: Str, is_wanted: fn(u8) -> Bool) -> Size? {
   var is_escaped = false
-  for at, byte in line.bytes {
-    if byte.is_space() and not is_escaped { return at }
+  for at, byte in text.bytes {
+    if is_wanted(byte) and not is_escaped { return at }
     is_escaped = byte == '\\' and not is_escaped
   }
 
-  line.size
+  none
 }
 
 pub spec fn is_last_match(rules: [Rule], at: Int, path: Str) -> Bool {

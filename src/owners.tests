@@ -38,6 +38,12 @@ test "two spellings of an address are one reviewer" {
   expect owners("* Ann@X.test ann@x.test", "a") == "ann@x.test"
 }
 
+test "an @ in a pattern has to be escaped, even if the line has reviewers" {
+  expect matches(each(`*\@2x.png`, `*[\@]2x.png`), "logo@2x.png") and matches(`a\\\@`, `a\@`)
+  pattern = each("*@2x.png", "@types/", "[@]", `a\\@`, `\@a@`)
+  expect parse("{pattern} ann@x.test") fails InvalidLine { problem: :bare_at(_), .. }
+}
+
 test "a bad line is refused, with its number" {
   expect parse("# owners\n* ann") fails InvalidLine { line_number: 2, problem: :bad_address("ann") }
   expect parse("* ann@x.test, bob@x.test") fails InvalidLine { problem: :bad_address(_), .. }
@@ -69,20 +75,20 @@ test "a short pattern is accepted just when some file can match it" {
   }
 }
 
-// Outside a comment, an address is a reviewer, or else the file is refused.
-fn check_address_is_kept(gap: Str) {
-  if gap.has('#') { return }
-  rules = parse("/db/{gap}bob@x.test\n") catch _ { return }
-  expect rules.any(rule => rule.reviewers.any(reviewer => Text(reviewer).ends_with("bob@x.test")))
+// Outside a comment, an address has to be a reviewer, unless the file is refused.
+fn loses_address(gap: Str) -> Bool {
+  rules = parse("/db/{gap}bob@x.test\n") catch _ { return false }
+  reviewers = rules.flat_map(rule => rule.reviewers)
+  not gap.has('#') and not reviewers.any(reviewer => Text(reviewer).ends_with("bob@x.test"))
 }
 
 test "whatever comes between a pattern and an address, the address isn't lost" (gap: Text) {
-  check_address_is_kept(gap)
+  expect not loses_address(gap)
 }
 
 test "no kind of space or line ending hides an address" {
   gap = Char.of(u32(each(0..=0x3000))) else panic("the surrogates come later")
-  for before in ["", " ", `\`] { check_address_is_kept("{before}{gap}") }
+  for before in ["", " ", `\`] { expect not loses_address("{before}{gap}") }
 }
 
 test "no text makes the parser panic" (text: Text, path: Text) {

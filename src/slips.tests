@@ -42,14 +42,14 @@ test "a pattern that no file can match is refused" with scenarios {
 
 test "an address that would be taken as a pattern is refused" with scenarios {
   (lines, place) = each(
-    ("/db/\n  bob@x.test", "line 3: bob@x.test"),
-    ("/db/\n  bob@x.test cy@x.test", "line 3: bob@x.test"),
+    ("/db/\n  bob@x.test", `line 3: "bob@x.test"`),
+    ("/db/\n  bob@x.test cy@x.test", `line 3: "bob@x.test"`),
     ("/db/\u{a0}bob@x.test", "line 2: \"/db/\u{a0}bob@x.test\""),
   )
 
   check_refused(
     "* ann@x.test\n{lines}\n",
     both_files,
-    "OWNERS: {place} is read as a pattern, where an @ has to be written \\@",
+    "OWNERS: {place} is read as a pattern, not a reviewer, so write its @ as \\@",
   )
 }
