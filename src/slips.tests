@@ -53,3 +53,17 @@ test "an address that would be taken as a pattern is refused" with scenarios {
     "OWNERS: {place} is read as a pattern, not a reviewer, so write its @ as \\@",
   )
 }
+
+test "an owners file with no patterns is refused, even with --allow-empty" with scenarios {
+  check_refused(
+    each("", "# Who reviews what\n\n"),
+    each(both_files, "--allow-empty {both_files}", "--allow-empty"),
+    "OWNERS: it has no patterns",
+  )
+}
+
+test "an owners file whose patterns name nobody is valid" with scenarios {
+  with_owners("*\n", () => {
+    expect push("a.c") == CommandResult { stdout: "unowned: a.c\n" }
+  })
+}
