@@ -19,6 +19,9 @@ claim never uses delivery.deliver except [delivery.send_letter, delivery.finish_
 claim never uses delivery.send_letter except [send_letters]
 claim never uses send_letters except [send]
 
+// With no rules, a plan would release everyone.
+claim before planning.plan(rules, _, _) { not rules.is_empty() }
+
 // Nothing but recovery cuts sent.mbox, and nothing but pending.json and its draft is replaced or
 // removed.
 claim never uses files except [
