@@ -12,7 +12,7 @@
   alternative is to skip a reviewer whose list is the same.
 - **Should a release need a flag, or a confirmation?** It's final, and only a wholly empty list of
   files is refused. Each of these slips releases a reviewer, with exit code 0:
-  - an owners file that's empty, or a list that's empty or cut short when other files are given
+  - a list that's empty or cut short when other files are given
   - all of the files in one quoted argument, an argument in git's quotes, or the lines of
     `git status --short`, each of which is taken as a file's name
 - **Should `lib/` match a submodule named lib?** It doesn't, since each given path is taken as a file.
@@ -46,6 +46,8 @@
   since no file can match it. Escaping the dots or slashes doesn't help. `.github/` and `..data` are
   valid.
 - An `@` in a pattern has to be written `\@`. A bare one is refused, even if the line has reviewers.
+- An owners file with only blank lines and comments is refused, even with `--allow-empty`. One whose
+  patterns name nobody is valid.
 - One bad line in the owners file, or one bad path, stops the run before anything is sent.
 - `./a` and `a` are one file, which is listed once, in the order given. A path can't be absolute, end
   in a slash or contain `..` as a name. The file needn't exist, since the change may delete it.

@@ -261,7 +261,7 @@ fn give(groups: [(Source, List<File>)]) -> (Text, Text) {
 
 test "however the files are given, each one is reported once" (groups: List<(Source, List<File>)>)
     with scenarios {
-  scenarios.run(main.main, autostart: false, files: [("OWNERS", "")], () => {
+  scenarios.run(main.main, autostart: false, files: [("OWNERS", "*")], () => {
     (arguments, input) = give(groups)
     result = run_command("fix --from me@x.test --allow-empty{arguments}", input: input)
     files = Set.of(groups.flat_map(((_, given)) => given)).keys()

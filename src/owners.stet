@@ -40,8 +40,17 @@ InvalidLine is Shown {
   }
 }
 
+// The file has only blank lines and comments, so it may have been emptied by accident.
+pub data NoPatterns {}
+
+NoPatterns is Shown {
+  fn text(self) -> LogLine { "it has no patterns" }
+}
+
 // One bad line fails the whole file. Skipping it could release its reviewers for good.
 pub fn parse(text: Str) -> List<Rule> {
+  claim if succeeds { not result.is_empty() }
+
   var rules = List<Rule>()
   for index, line in text.trim_prefix("\u{feff}").lines() {
     content = line.trim_start()
@@ -53,6 +62,7 @@ pub fn parse(text: Str) -> List<Rule> {
     rules.push(rule)
   }
 
+  if rules.is_empty() { fail NoPatterns {} }
   rules
 }
 

@@ -11,7 +11,6 @@ test "the last matching pattern wins, even if an earlier one is more specific" {
 }
 
 test "a path is unowned if nothing matches, or if its last pattern names nobody" {
-  expect owners("", "a") == ""
   expect owners("*.c ann@x.test", "a.h") == ""
   expect owners("* ann@x.test\nvendor/", "vendor/a.c") == ""
 }
@@ -32,6 +31,11 @@ test "patterns are read as in a .gitignore file" {
 test "comments, blank lines, tabs, CR LF and a byte-order mark are allowed" {
   text = "\u{feff}*\tann@x.test # not bob@x.test\r\n\r\n  # * cy@x.test\r\n"
   expect owners(text, "a") == "ann@x.test"
+}
+
+test "a file with only blank lines and comments is refused" {
+  lines = List.filled_by(each(0..=2), _ => each("\n", " \t\r\n", "# * ann@x.test\n", "  #"))
+  expect parse(each("", "\u{feff}") + lines.join("")) fails NoPatterns {}
 }
 
 test "two spellings of an address are one reviewer" {
