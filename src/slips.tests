@@ -67,3 +67,33 @@ test "an owners file whose patterns name nobody is valid" with scenarios {
     expect push("a.c") == CommandResult { stdout: "unowned: a.c\n" }
   })
 }
+
+test "an argument that isn't one file's name is refused" with scenarios {
+  (argument, shown) = each(
+    ("a.c\ndb/u.sql", `"a.c\x0adb/u.sql"`),
+    ("M\tdb/u.sql", `"M\x09db/u.sql"`),
+    (`"db/u.sql`, `"\x22db/u.sql"`),
+    (`"a.c" "db/u.sql"`, `"\x22a.c\x22 \x22db/u.sql\x22"`),
+    ("", `""`),
+  )
+
+  check_refused(
+    owners_text,
+    "a.c '{argument}'",
+    "{shown} isn't the path of a file from the top of the project",
+  )
+}
+
+test "an argument in git's quotes is the file that it names" with scenarios {
+  with_owners(owners_text, () => {
+    expect push(`-n a.c '"db/caf\303\251.sql"' db/café.sql`) == CommandResult {
+      stdout: """
+        would send request: ann@x.test (1 file)
+          a.c
+        would send request: bob@x.test (1 file)
+          db/café.sql
+
+        """,
+    }
+  })
+}
