@@ -97,3 +97,15 @@ test "an argument in git's quotes is the file that it names" with scenarios {
     }
   })
 }
+
+fn each_piece() -> Str {
+  each("db/u", "./", "\"", `\`, `\303\251`, "\t", " ", "\u{feff}")
+}
+
+test "a short name has the same effect as an argument and in a list" with scenarios {
+  name = List.filled_by(each(1..=3), _ => each_piece()).join("")
+  with_owners(owners_text, () => {
+    write_file("list", "a.c\n{name}\n")
+    expect push("-n a.c '{name}'") == push("-n --files-from list")
+  })
+}
