@@ -13,8 +13,7 @@
 - **Should a release need a flag, or a confirmation?** It's final, and only a wholly empty list of
   files is refused. Each of these slips releases a reviewer, with exit code 0:
   - a list that's empty or cut short when other files are given
-  - all of the files in one quoted argument, an argument in git's quotes, or the lines of
-    `git status --short`, each of which is taken as a file's name
+  - the lines of `git status --short`, each of which is taken as a file's name
 - **Should `lib/` match a submodule named lib?** It doesn't, since each given path is taken as a file.
   `lib` matches both.
 - **Should a held message stop every change in the archive?** It does, even if the relay will never
@@ -52,8 +51,11 @@
 - `./a` and `a` are one file, which is listed once, in the order given. A path can't be absolute, end
   in a slash or contain `..` as a name. The file needn't exist, since the change may delete it.
 - If any option but `--files-from` is repeated, the last one counts.
-- A list may have names in git's quotes. A name with a control character, a quote, a backslash or
-  bytes that aren't UTF-8 is shown in those quotes.
+- A file argument is read as a list's line is. One with a character below a space is refused. One that
+  begins with `"` is a name in git's quotes, and is refused if it isn't one, as `"a" "b"` isn't. An
+  empty argument is refused, and an empty line is skipped.
+- A name with a control character, a quote, a backslash or bytes that aren't UTF-8 is shown in git's
+  quotes.
 - A change is known by its exact name within one archive, whoever runs the tool. The name is one line
   with no space at either end, and can't begin with a byte-order mark.
 - If the relay refuses one message, the others are still sent, and the refused one counts as never

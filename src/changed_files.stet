@@ -23,17 +23,20 @@ pub fn FilePath.parse(text: Str) -> FilePath {
   FilePath.of(names.join("/")) else fail InvalidPath { given: text }
 }
 
-// Reads one path from each line, as `git diff --name-only` prints them.
+// Reads an argument or a list's line, as `git diff --name-only` prints a path.
+pub fn parse_given(given: Str) -> FilePath {
+  // git quotes every control character. A bare one means that this is several paths, or part of
+  // another kind of list, such as that of -z or --name-status. It would go to the wrong reviewers.
+  if given.bytes.any(byte => byte < ' ') { fail InvalidPath { given } }
+  name = if given.starts_with("\"") { unquote(given) } else { Text(given) }
+  FilePath.parse(name else fail InvalidPath { given })
+}
+
+// Reads one path from each line that isn't empty.
 pub fn parse_list(list: [u8]) -> List<FilePath> {
   var paths = List<FilePath>()
   for line in system.decode_file_name(list).trim_prefix("\u{feff}").lines() {
-    if line.is_empty() { continue }
-
-    // git quotes every control character. A bare one means that this is some other kind of list,
-    // such as that of -z or --name-status, whose lines would go to the wrong reviewers.
-    if line.bytes.any(byte => byte < ' ') { fail InvalidPath { given: line } }
-    name = if line.starts_with("\"") { unquote(line) } else { Text(line) }
-    paths.push(FilePath.parse(name else fail InvalidPath { given: line }))
+    if not line.is_empty() { paths.push(parse_given(line)) }
   }
 
   paths
@@ -44,6 +47,7 @@ fn unquote(quoted: Str) -> Text? {
   inside = try quoted.strip_prefix("\"")
   var rest = system.raw_name_bytes(try inside.strip_suffix("\""))[..], name = List<u8>()
   while rest.first() is some(first) {
+    if first == '"' { return none }  // The quotes end early, as they do in "a" "b".
     (byte, size) = if first == '\\' { try read_escape(rest) } else { (first, 1) }
     name.push(byte)
     rest = rest[size..]

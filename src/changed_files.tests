@@ -19,6 +19,10 @@ test "git's quoted names are read" {
   expect names(each(`"`, `"a`, `"a\"`, `"\x"`, `"\30"`, `"\777"`)) fails InvalidPath { .. }
 }
 
+test "two quoted names on one line aren't taken for one" {
+  expect names(each(`"a" "b"`, `"a""`, `"a\\"b"`)) fails InvalidPath { .. }
+}
+
 test "another kind of list is refused" {
   expect names(each("a\u{0}b\u{0}", "M\tsrc/a\n")) fails InvalidPath { .. }
 }

@@ -106,13 +106,13 @@ fn read_paths(operands: [Text], lists: [cli.FileOrDash]) -> List<FilePath> {
   claim if succeeds {
     every path: FilePath {
       result.has(path)
-        == ((any operand in operands { FilePath.parse(operand) returns path })
+        == ((any operand in operands { changed_files.parse_given(operand) returns path })
           or any read_list(_) returned listed { listed.has(path) })
     }
   }
 
   {
-    var paths = operands.map(operand => FilePath.parse(operand))
+    var paths = operands.map(operand => changed_files.parse_given(operand))
     for list in lists { paths += read_list(list) }
     Set.of(paths).keys()
   } catch e {
