@@ -433,7 +433,8 @@ test "a dry run counts a held message as sent, even if sent.mbox is gone" with s
   with_tool(_ => {
     push_unconfirmed("fix a.c")
     remove_file(archive_file)
-    expect push("-n fix --allow-empty").stdout == "would send release: ann@x.test\n"
+    expect push("-n fix --allow-empty").stdout
+      == "would resend: ann@x.test\nwould send release: ann@x.test\n"
     expect push("fix --allow-empty").stdout == "resent: ann@x.test\nrelease: ann@x.test\n"
   })
 }
@@ -447,9 +448,23 @@ test "a dry run shows what would be sent, and changes nothing" with scenarios {
     push_unconfirmed("fix a.c b.sql")
     before = (read_file(archive_file), read_file(pending_file), mailed_ids(since))
     expect push("--dry-run fix d.txt") == CommandResult {
-      stdout: "unowned: d.txt\nwould send release: cy@x.test\nwould send release: ann@x.test\n",
+      stdout: """
+        unowned: d.txt
+        would resend: ann@x.test
+        would send release: cy@x.test
+        would send release: ann@x.test
+
+        """,
     }
 
     expect (read_file(archive_file), read_file(pending_file), mailed_ids(since)) == before
+  })
+}
+
+test "a dry run names a held message, whichever change it's about" with scenarios {
+  with_tool(_ => {
+    push_unconfirmed("fix b.sql")
+    expect push("-n other a.c d.txt").stdout
+      == "unowned: d.txt\nwould resend: cy@x.test\nwould send request: ann@x.test (1 file)\n  a.c\n"
   })
 }
