@@ -468,3 +468,45 @@ test "a dry run names a held message, whichever change it's about" with scenario
       == "unowned: d.txt\nwould resend: cy@x.test\nwould send request: ann@x.test (1 file)\n  a.c\n"
   })
 }
+
+// Makes a dry run and then a real one, which has to send just what the dry run named, in order.
+fn check_preview(arguments: Str) {
+  preview = push("--dry-run {arguments}")
+  since = checkpoint()
+  real = push(arguments)
+  expect preview.exit_code == real.exit_code and preview.stderr == real.stderr
+
+  lines = preview.stdout.lines().filter(line => not line.starts_with("  "))
+  expect lines.map(line => line.trim_prefix("would send ").replace("would resend:", "resent:"))
+    == real.stdout.lines().map(line => Text(line))
+  expect lines.filter(line => line.starts_with("would ")).filter_map(line => {
+    line.words().first_where(word => word.has('@')).map(to => Text(to))
+  }) == since.outgoing_calls("MAIL").map(mail => mail.header("to"))
+}
+
+test "however far a held message got, a dry run names what the real run sends" with scenarios {
+  with_tool(_ => {
+    expect push("fix a.c").exit_code == 0
+    before = read_file(archive_file) else panic("it has been archived")
+    push_unconfirmed("fix b.sql")
+    held = read_file(pending_file) else panic("a message is held")
+    expect push("other d.txt").exit_code == 0
+    whole = read_file(archive_file) else panic("it has been archived")
+
+    reply = "From ann@x.test Thu Jan  7 08:00:00 2027\n\nFine\n\n"
+    torn = whole[..before.size + 60]
+    archived: Text? =
+      each(none, "", before, before + reply, Text(torn), before + "\u{0}", whole, whole + reply)
+    if archived is some(text) { write_file(archive_file, text) } else { remove_file(archive_file) }
+    write_file(pending_file, held.replace("false", each("false", "true")))
+    check_preview("{each("fix", "other")} a.c d.txt")
+  })
+}
+
+test "whatever failed in one run, a dry run names what the next one sends" with scenarios {
+  with_tool(_ => {
+    expect push("fix b.sql").exit_code == 0
+    _ = simulate(() => push("fix a.c"))
+    check_preview("fix db/a d.txt")
+  })
+}

@@ -106,6 +106,11 @@ fn Owed.kind(self) -> Str {
   if @files.is_empty() { "release" } else { "request" }
 }
 
+fn Owed.line(self) -> Text {
+  count = if @files.is_empty() { "" } else { " ({@files.size.with_noun("file", "files")})" }
+  "{@kind()}: {@to.address()}{count}"
+}
+
 // `asked` and `released` count a held message as sent.
 data Model {
   asked: Set<(Topic, Person)> = Set(),
@@ -151,19 +156,35 @@ fn Model.check_try(edit self, owed: Owed, answer: Answer, edit mails: List<Mail>
   if answer is :accept { @confirmed.push(mail.text) }
 }
 
-fn run_push(step: Push) -> (CommandResult, List<Mail>) {
+fn run_push(step: Push, options: Str = "") -> (CommandResult, List<Mail>) {
   write_file("OWNERS", step.owners_file())
   for person in Person.all { FakeRelay.set_answer(person.address(), step.answer(person)) }
   earlier_count = FakeRelay.mails().size
   result = run_command(
-    "{step.topic} --from me@x.test --relay localhost:{relay_port} --allow-empty --files-from -",
+    "{step.topic} --from me@x.test --relay localhost:{relay_port} --allow-empty --files-from - "
+      + options,
     input: step.files.map(path_of).join("\n"),
   )
 
   (result, copy FakeRelay.mails()[earlier_count..])
 }
 
+// A dry run prints the unowned files, then the held message, and then each new one with its files.
+fn Model.check_dry_run(self, step: Push) {
+  var opening = @unowned_lines(step).map(line => "{line}\n").join("")
+  if @held is some(held) { opening.add("would resend: {held.to.address()}\n") }
+  messages = @owed(step).map(owed => {
+    "{owed.line()}\n" + owed.files.map(file => "  {path_of(file)}\n").join("")
+  })
+
+  (result, arrived) = run_push(step, "--dry-run")
+  parts = result.stdout.split_text("would send ").map(part => Text(part))
+  expect result.exit_code == 0 and arrived.is_empty()
+  expect parts[0] == opening and parts[1..].sorted() == messages.sorted()
+}
+
 fn Model.check_push(edit self, step: Push) {
+  @check_dry_run(step)
   all_owed = @owed(step)
   var printed = @unowned_lines(step)
   (result, arrived) = run_push(step)
@@ -192,17 +213,7 @@ fn Model.check_push(edit self, step: Push) {
     answer = step.answer(owed.to)
     @check_try(owed, answer, edit mails)
     expect not was_blocked and result.stderr.count(warning) == Int(answer is not :accept)
-    if answer is :accept {
-      count = if owed.files.is_empty() {
-        ""
-      } else {
-        " ({owed.files.size.with_noun("file", "files")})"
-      }
-
-      printed.push("{owed.kind()}: {owed.to.address()}{count}")
-    } else {
-      is_complete = false
-    }
+    if answer is :accept { printed.push(owed.line()) } else { is_complete = false }
 
     if is_unconfirmed(answer) { @held = owed }
     if is_unconfirmed(answer) or answer is :refuse_session { stop_count += 1 }
