@@ -17,8 +17,8 @@
 - **Should `lib/` match a submodule named lib?** It doesn't, since each given path is taken as a file.
   `lib` matches both.
 - **Should a held message stop every change in the archive?** It does, even if the relay will never
-  take it, until someone removes `pending.json`. A dry run doesn't show that it will be sent again.
-  The alternative is to hold up only that reviewer's thread, and to list it in a dry run.
+  take it, until someone removes `pending.json`.
+  The alternative is to hold up only that reviewer's thread.
 - **Can everything in the archive's folder be trusted?** It is here. Mail that's added to `sent.mbox`
   can release a reviewer by copying the tool's headers, or hide the next message by a false
   Content-Length. Whatever is in `pending.json` is mailed with the user's login, even if it came with
@@ -62,7 +62,10 @@
   sent. If it can't be used at all, or doesn't confirm a message, or the disk fails, the rest aren't
   tried. Each message that wasn't sent, or was sent but not archived, is named on standard error.
 - While an unconfirmed message can't be sent again, nothing else is sent from that archive. Removing
-  `pending.json` gives up on it. A dry run counts it as sent.
+  `pending.json` gives up on it.
+- A dry run prints `would resend: ADDRESS` just when a real run would send the held message again,
+  whichever change it's about. That comes after the `unowned:` lines and before the `would send`
+  lines, with no files under it. The rest of the plan counts the message as sent.
 - A message that the relay has confirmed isn't sent again, even if the disk is full, unless the run is
   cut off or the disk breaks before that's recorded. If the run didn't finish archiving the message,
   and a mail program then rewrites the archive, it may be archived twice.

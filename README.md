@@ -49,8 +49,8 @@ sent. 101 or 141 means that its report couldn't be printed, and mail may have go
 
 If a run is cut off as the relay is taking a message, nobody can tell whether it arrived. It waits in
 `pending.json` beside the archive, and the next run sends it again with the same Message-ID. So a
-reviewer may get two copies of one message, though many mailboxes show only one. A dry run doesn't
-list that message.
+reviewer may get two copies of one message, though many mailboxes show only one. A dry run shows
+it as `would resend: bob@example.com`.
 
 ## What's proved, and what's tested
 

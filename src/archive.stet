@@ -46,23 +46,35 @@ pub fn Archive.open(folder: Path) -> Archive {
 // Returns the messages about one change, oldest first. A held message counts as sent, so the
 // caller has to see it through before sending any other.
 pub fn Archive.history(self, change_name: Str) -> List<Sent> {
-  read_history(@folder, @log.file, change_name)
+  read_history(@log.file, read_pending(@folder), change_name)
 }
 
-// Like `Archive.history`, but creates and changes nothing.
-pub fn peek_history(folder: Path, change_name: Str) -> List<Sent> {
+// What a run would find: `Archive.history`, and the message that `Archive.recover` would return.
+pub data Snapshot { history: List<Sent>, to_resend: Outgoing? }
+
+// Creates and changes nothing.
+pub fn peek(folder: Path, change_name: Str) -> Snapshot {
   file = io.open(mbox_path(folder)) catch io.Error { reason: :missing, .. } {
-    held = read_pending(folder) else return []
-    sent = messages.recognize(held.outgoing.text, change_name) else return []
-    return [sent]
+    held = read_pending(folder) else return Snapshot { history: [], to_resend: none }
+    sent = messages.recognize(held.outgoing.text, change_name)
+    return Snapshot {
+      history: if sent is some(found) { [found] } else { [] },
+      to_resend: if held.is_confirmed { none } else { held.outgoing },
+    }
   }
 
   file.lock(shared: true)
-  read_history(folder, file, change_name)
+  pending = read_pending(folder)
+  Snapshot {
+    history: read_history(file, pending, change_name),
+    to_resend: match pending {
+      some(held) if progress(file, held) is :unconfirmed => held.outgoing
+      else => none
+    },
+  }
 }
 
-fn read_history(folder: Path, file: io.File, change_name: Str) -> List<Sent> {
-  pending = read_pending(folder)
+fn read_history(file: io.File, pending: Pending?, change_name: Str) -> List<Sent> {
   end = if pending is some(held) and ends_with_entry(file, held) {
     held.offset
   } else {
@@ -155,6 +167,16 @@ fn has_buried_entry(file: io.File, held: Pending) -> Bool {
   file.size() - held.offset > entry.size and file.read_exact(held.offset, entry.size) == entry
 }
 
+// How far an earlier run is known to have got with a held message. An entry is only begun once the
+// relay has confirmed, so only an unconfirmed message is sent again.
+type Progress = unconfirmed | confirmed | entry_at_end | entry_buried
+
+fn progress(file: io.File, held: Pending) -> Progress {
+  if ends_with_entry(file, held) { return :entry_at_end }
+  if has_buried_entry(file, held) { return :entry_buried }
+  if held.is_confirmed { :confirmed } else { :unconfirmed }
+}
+
 // Returns the message that an earlier run left held, unless the relay is known to have taken it.
 // In that case, this finishes archiving it.
 pub fn Archive.recover(edit self) -> Outgoing? {
@@ -201,23 +223,24 @@ pub fn Archive.recover(edit self) -> Outgoing? {
   }
 
   held = try read_pending(@folder)
-
-  // An entry is only begun once the relay has confirmed.
-  if ends_with_entry(@log.file, held) {
-    // Even a whole one may not have reached the disk, so it's written again. The cut may remove
-    // the only sign of the confirmation, so that has to be saved first.
-    @save(Pending { ..held, is_confirmed: true })
-    @log.cut_to(held.offset)
-    @add(held.outgoing)
-  } else if has_buried_entry(@log.file, held) {
-    @log.sync()
-    @discard_held()
-  } else if held.is_confirmed {
-    @end_last_line()
-    @save(Pending { ..held, offset: @log.size })
-    @add(held.outgoing)
-  } else {
-    return held.outgoing
+  match progress(@log.file, held) {
+    :unconfirmed => return held.outgoing
+    :confirmed => {
+      @end_last_line()
+      @save(Pending { ..held, offset: @log.size })
+      @add(held.outgoing)
+    }
+    :entry_at_end => {
+      // Even a whole one may not have reached the disk, so it's written again. The cut may remove
+      // the only sign of the confirmation, so that has to be saved first.
+      @save(Pending { ..held, is_confirmed: true })
+      @log.cut_to(held.offset)
+      @add(held.outgoing)
+    }
+    :entry_buried => {
+      @log.sync()
+      @discard_held()
+    }
   }
 
   none

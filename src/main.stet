@@ -4,7 +4,7 @@
 import cli
 import io
 import settings
-import ./archive { Archive, peek_history }
+import ./archive { Archive, peek }
 import ./changed_files { FilePath }
 import ./delivery { letter_line, send_letters, warn }
 import ./messages { Author, Change, ChangeName }
@@ -186,9 +186,10 @@ fn run(options: Options) -> u8 {
 fn preview(folder: Path, change: Change, rules: [Rule], paths: [FilePath]) {
   proved require has_no_repeats(paths)
 
-  history = peek_history(folder, change.name) catch e { fail InvalidInput { message: "{e}" } }
-  plan = planning.plan(rules, paths, history)
+  snapshot = peek(folder, change.name) catch e { fail InvalidInput { message: "{e}" } }
+  plan = planning.plan(rules, paths, snapshot.history)
   report_unowned(plan.unowned)
+  if snapshot.to_resend is some(outgoing) { Console.print("would resend: {outgoing.to}") }
   for letter in plan.letters {
     Console.print("would send {letter_line(letter)}")
     for path in letter.files { Console.print("  {path.listed()}") }
