@@ -109,3 +109,13 @@ test "a short name has the same effect as an argument and in a list" with scenar
     expect push("-n a.c '{name}'") == push("-n --files-from list")
   })
 }
+
+test "half of a login is refused, in a dry run too" with scenarios {
+  with_owners(owners_text, () => {
+    variable = each("REVIEW_MAIL_USER", "REVIEW_MAIL_PASSWORD")
+    expect run_command("{variable}=me fix a.c --from me@x.test {each("", "-n")}") == CommandResult {
+      exit_code: 2,
+      stderr: "review-mail: a login needs REVIEW_MAIL_USER and REVIEW_MAIL_PASSWORD\n",
+    }
+  })
+}
