@@ -144,6 +144,10 @@ fn report_unowned(files: [RoutedFile]) {
   for file in files { Console.print(unowned_line(file)) }
 }
 
+spec fn were_inputs_accepted() -> Bool {
+  read_rules returned _ and read_paths returned _ and read_login returned _
+}
+
 fn run(options: Options) -> u8 {
   // It sends for the change that was named, by the owners and the files that were read.
   claim before send(_, _, change, rules, paths) {
@@ -154,6 +158,10 @@ fn run(options: Options) -> u8 {
   }
 
   claim if succeeds and not options.dry_run { (result == 0) == send returned true }
+
+  // Nothing is reported, sent or written until every input has been accepted.
+  claim before Console.print(_) { were_inputs_accepted() }
+  claim before send(_, _, _, _, _) { were_inputs_accepted() }
 
   // A dry run sends nothing and writes no file.
   claim if options.dry_run { send never called } else { preview never called }
