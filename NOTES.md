@@ -50,6 +50,7 @@
 - One bad line in the owners file, or one bad path, stops the run before anything is sent.
 - `./a` and `a` are one file, which is listed once, in the order given. A path can't be absolute, end
   in a slash or contain `..` as a name. The file needn't exist, since the change may delete it.
+- Setting only one of the login's two variables is refused, in a dry run too.
 - If any option but `--files-from` is repeated, the last one counts.
 - A file argument is read as a list's line is. One with a character below a space is refused. One that
   begins with `"` is a name in git's quotes, and is refused if it isn't one, as `"a" "b"` isn't. An

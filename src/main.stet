@@ -179,6 +179,7 @@ fn run(options: Options) -> u8 {
     fail InvalidInput { message: "no files were given (to release everyone, pass --allow-empty)" }
   }
 
+  login = read_login()
   folder: Path = options.archive?.path() else ".review-mail"
   if options.dry_run {
     preview(folder, change, rules, paths)
@@ -187,7 +188,7 @@ fn run(options: Options) -> u8 {
 
   address =
     options.relay else settings.parse_peer("localhost:25") else panic("it's a valid address")
-  relay = Relay { address, login: read_login() }
+  relay = Relay { address, login }
   if send(relay, folder, change, rules, paths) { 0 } else { exit_not_sent }
 }
 
