@@ -237,8 +237,17 @@ fn main() -> u8 {
 
   claim if send_letters returned true { result == 0 }
 
-  // After 2, nothing was sent.
+  // After 2, nothing was sent or reported, and no file was added to, cut, replaced or removed.
   claim if result == 2 { Transfer.finish never called }
+  claim if result == 2 { report_unowned never called and send_letters never called }
+  claim never uses files except [
+    files.read,
+    io.lock,
+    io.File.lock,
+    io.make_folders,
+    io.open_appender,
+    send_letters,
+  ]
 
   // Nobody gets a second letter from a second plan.
   claim send_letters.calls.size <= 1
