@@ -8,6 +8,7 @@ with FakeRelay = Mailroom.new()
 const owners_text = "* ann@x.test\n/db/ bob@x.test\n"
 const both_files = "a.c db/u.sql"
 const archive_file = ".review-mail/sent.mbox"
+const pending_file = ".review-mail/pending.json"
 
 fn with_owners(text: Str, scene: fn()) {
   files: [(Str, [u8])] = [("OWNERS", text)]
@@ -27,7 +28,7 @@ fn check_refused(owners: Str, arguments: Str, reason: Str) {
     expect push("{each("", "--dry-run")} {arguments}")
       == CommandResult { exit_code: 2, stderr: "review-mail: {reason}\n" }
     expect FakeRelay.mails().size == 2 and read_file(archive_file) == archived
-    expect read_file(".review-mail/pending.json") is none
+    expect read_file(pending_file) is none
   })
 }
 
@@ -116,6 +117,78 @@ test "half of a login is refused, in a dry run too" with scenarios {
     expect run_command("{variable}=me fix a.c --from me@x.test {each("", "-n")}") == CommandResult {
       exit_code: 2,
       stderr: "review-mail: a login needs REVIEW_MAIL_USER and REVIEW_MAIL_PASSWORD\n",
+    }
+  })
+}
+
+test "patterns that only look like slips are valid" with scenarios {
+  owners = """
+    # Ask lead@x.test before editing.
+    *\\@2x.png bob@x.test # or cy@x.test
+    .github/ ann@x.test
+    ..data ann@x.test
+    """
+
+  with_owners(owners, () => {
+    expect push("-n img/logo@2x.png .github/ci.yml k/..data icon@3x.png") == CommandResult {
+      stdout: """
+        unowned: icon@3x.png
+        would send request: bob@x.test (1 file)
+          img/logo@2x.png
+        would send request: ann@x.test (2 files)
+          .github/ci.yml
+          k/..data
+
+        """,
+    }
+  })
+}
+
+// A first request, as the tool wrote it before a dry run showed held messages.
+fn old_request(to: Str, id: Str, file: Str) -> Text {
+  """
+    Date: Thu, 07 Jan 2027 12:58:08 +0000
+    From: me@x.test
+    To: {to}
+    Subject: [review] fix
+    Message-ID: <{id}@x.test>
+    X-Review-Change: fix
+    X-Review-Reviewer: {to}
+    X-Review-Kind: request
+    MIME-Version: 1.0
+    Content-Type: text/plain; charset=us-ascii
+    Content-Transfer-Encoding: 7bit
+
+    Please review your files in fix:
+
+      {file}
+
+    """
+}
+
+test "a dry run shows a message that an older build left held, and counts it as sent"
+    with scenarios {
+  with_owners(owners_text + "*.lock\n", () => {
+    sent = old_request("ann@x.test", "17da4fe6-9ef4-4dfd-a9a3-e5d1ef3bd91c", "a.c")
+    held = old_request("bob@x.test", "4a689627-caba-4624-aac3-bd307aedbb4e", "db/u.sql")
+    write_file(archive_file, "From me@x.test Thu Jan  7 12:58:08 2027\n{sent}\n")
+    write_file(
+      pending_file,
+      `{"outgoing": {"sender": "me@x.test", "to": "bob@x.test", "date": "2027-01-07T12:58:08Z", `
+        + `"text": "`
+        + held.replace("\n", `\n`)
+        + `"}, "offset": 398, "is_confirmed": false}`,
+    )
+
+    expect push("-n a.c deps.lock") == CommandResult {
+      stdout: """
+        unowned: deps.lock
+        would resend: bob@x.test
+        would send request: ann@x.test (1 file)
+          a.c
+        would send release: bob@x.test
+
+        """,
     }
   })
 }
