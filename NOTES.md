@@ -1,31 +1,13 @@
 # Notes
 
 ## Open questions
-- **What if a released reviewer owns a changed file again, after a later push?** SPEC.md says both
-  that each owning reviewer gets a message, and that a dropped reviewer gets "no further requests
-  for that change". The second wins here: they stay released. If the file has no other owner, it's
-  reported as unowned, with their name, so that the author can find someone. To ask them again, run
-  the tool under a new name for the change.
-- **Should a rerun with the same list of files send anything?** It does here, to every owner, since
-  a push can change the files without changing their names. So rerunning after one refusal mails
-  everyone else again, and an address that's gone for good makes every run exit with 1. The
-  alternative is to skip a reviewer whose list is the same.
-- **Should a release need a flag, or a confirmation?** It's final, and only a wholly empty list of
-  files is refused. Each of these slips releases a reviewer, with exit code 0:
-  - a list that's empty or cut short when other files are given
-  - the lines of `git status --short`, each of which is taken as a file's name
-- **Should `lib/` match a submodule named lib?** It doesn't, since each given path is taken as a file.
-  `lib` matches both.
-- **Should a held message stop every change in the archive?** It does, even if the relay will never
-  take it, until someone removes `pending.json`.
-  The alternative is to hold up only that reviewer's thread.
-- **Can everything in the archive's folder be trusted?** It is here. Mail that's added to `sent.mbox`
-  can release a reviewer by copying the tool's headers, or hide the next message by a false
-  Content-Length. Whatever is in `pending.json` is mailed with the user's login, even if it came with
-  a checkout. The alternative is to sign both with a key that's kept elsewhere.
-- **Should the tool notice when messages have been removed from the archive?** It doesn't. A thread
-  then goes on from the earliest one that's left, and a lost release no longer counts. The alternative
-  is a second record to check the archive against.
+- **Should invisible characters be refused too?** They're taken as part of a name, since a file's name
+  can have them. So each of these can still release a reviewer, with exit code 0:
+  - a no-break space at either end of a pattern, when a plain space comes before the reviewers
+  - an owners file with nothing but a no-break space, which is a pattern that names nobody
+  - a byte-order mark at the start of an argument, or of a list's later line, as `$(cat LIST)` or
+    joining two lists can leave. Only at the start of a list is it dropped, so a file whose name
+    really begins with one needs git's quotes there.
 
 ## Rules that must always hold
 1. My message lists exactly the changed files whose last matching pattern names me.
@@ -35,19 +17,30 @@
 4. Once I own none of a change's files, I get exactly one release notice, and nothing more about
    that change.
 5. Every message that was sent is kept in the archive, and nothing that's there is ever lost.
+6. A run whose input is refused sends nothing, releases nobody and leaves the archive as it was.
+7. A file goes to the same reviewers whether I give it as an argument or in a list.
+8. A dry run names just the messages that a real run would send through a working relay, in the same
+   order.
 
 ## Other rules
+- A released reviewer stays released, even if they own a changed file again. If it has no other owner,
+  it's reported as unowned, with their name. To ask them again, use a new name for the change.
+- A rerun with the same files mails every owner again.
+- A release needs no flag or confirmation.
 - Addresses are compared and mailed in lower case. They have to be ASCII, with no display name.
 - An author who owns a changed file is mailed like any other reviewer.
 - A pattern that matches a folder covers all that's below it, so `docs/*` covers `docs/a/b`. Patterns
   are case-sensitive, `\ ` is a space in one, and `!` isn't allowed at the start.
+- `lib/` doesn't match a submodule named lib, since each given path is taken as a file. `lib` does.
 - A pattern is refused if it has `.` or `..` as a whole name, has two slashes in a row or is just `/`,
   since no file can match it. Escaping the dots or slashes doesn't help. `.github/` and `..data` are
   valid.
 - An `@` in a pattern has to be written `\@`. A bare one is refused, even if the line has reviewers.
 - An owners file with only blank lines and comments is refused, even with `--allow-empty`. One whose
   patterns name nobody is valid.
-- One bad line in the owners file, or one bad path, stops the run before anything is sent.
+- One bad line in the owners file, or one bad path, refuses the whole run. A refused run, even a dry
+  one, exits with 2, gives its reason on standard error and prints no report. A bad owners line is
+  named by its file and number.
 - `./a` and `a` are one file, which is listed once, in the order given. A path can't be absolute, end
   in a slash or contain `..` as a name. The file needn't exist, since the change may delete it.
 - Setting only one of the login's two variables is refused, in a dry run too.
@@ -62,8 +55,8 @@
 - If the relay refuses one message, the others are still sent, and the refused one counts as never
   sent. If it can't be used at all, or doesn't confirm a message, or the disk fails, the rest aren't
   tried. Each message that wasn't sent, or was sent but not archived, is named on standard error.
-- While an unconfirmed message can't be sent again, nothing else is sent from that archive. Removing
-  `pending.json` gives up on it.
+- A held message that can't be sent again stops every change in its archive. Removing `pending.json`
+  gives up on it.
 - A dry run prints `would resend: ADDRESS` just when a real run would send the held message again,
   whichever change it's about. That comes after the `unowned:` lines and before the `would send`
   lines, with no files under it. The rest of the plan counts the message as sent.
@@ -72,3 +65,4 @@
   and a mail program then rewrites the archive, it may be archived twice.
 - Runs that share an archive take turns. Other mail in the archive is kept and ignored, but a damaged
   message stops the run if its `X-Review-Change` header still names the change.
+- The archive's folder is trusted, and messages that are removed from it go unnoticed.

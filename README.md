@@ -52,6 +52,13 @@ If a run is cut off as the relay is taking a message, nobody can tell whether it
 reviewer may get two copies of one message, though many mailboxes show only one. A dry run shows
 it as `would resend: bob@example.com`.
 
+## Limits
+
+- **A list that's cut short, or in another form** such as that of `git status --short`, can't be told
+  from a true one, and can release a reviewer. A dry run is the check.
+- **Whoever can write to the archive's folder can have mail sent in your name.** Keep it out of version
+  control, and use `--archive` in a checkout that you don't trust.
+
 ## What's proved, and what's tested
 
 **A run's plan** (src/planning.stet). Given the parsed owners file, the files and the change's earlier
@@ -63,8 +70,9 @@ messages, it's proved that:
   hasn't been released, gets one release notice. Nobody else gets anything.
 - Each message refers to the first one that its reviewer was sent, if there was one.
 
-Reading the command line, the owners file and the files' names, and what a pattern matches, are only
-tested.
+It's also proved that no run plans from an owners file with no patterns. Reading the command line, the
+owners file and the files' names, and what a pattern matches, are only tested. That includes which
+patterns and names are refused, and that a name means the same as an argument and in a list.
 
 **Any series of runs** (src/series.stet), however the owners and files change, and even if runs send
 only part of their plans. It's proved that:
@@ -83,10 +91,14 @@ archive is only tested. An unconfirmed message and its repeats count as one mess
   reported as sent once it's been confirmed and archived. One refusal doesn't stop the others.
 - Apart from `--help` and a dry run, exit code 0 means that every message was confirmed and archived,
   and 2 means that none was handed to the relay.
+- Nothing is reported, sent or written until the owners file, the files and the login's variables have
+  been accepted. A run that exits with 2 changes no file's contents, though one that's refused for a
+  damaged archive may create an empty `sent.mbox`.
 - The SMTP client gets the mail that was written for the planned message. Its envelope and its To name
   that reviewer alone, its In-Reply-To and References have the plan's first Message-ID, and a request's
   text is its opening and then a line for each of the plan's files.
-- A dry run sends nothing and writes no file. What it prints is only tested.
+- A dry run sends nothing and writes no file. What it prints, and that a real run then sends just
+  that, are only tested.
 
 The wording of the mail and the report, how a name is quoted, and the talk with the relay are only
 tested. That includes TLS, the login, and telling a refusal from an unclear answer. That the client's
