@@ -506,7 +506,12 @@ test "however far a held message got, a dry run names what the real run sends" w
 test "whatever failed in one run, a dry run names what the next one sends" with scenarios {
   with_tool(_ => {
     expect push("fix b.sql").exit_code == 0
-    _ = simulate(() => push("fix a.c"))
+
+    // The simulation's own power cuts can fall between the two runs that are compared, where they
+    // undo what the dry run read. So the power is cut here, before both.
+    is_power_cut = each(false, true)
+    _ = simulate(except: [:power_loss], () => push("fix a.c"))
+    if is_power_cut { power_loss() }
     check_preview("fix db/a d.txt")
   })
 }
