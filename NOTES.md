@@ -1,13 +1,9 @@
 # Notes
 
 ## Open questions
-- **Should invisible characters be refused too?** They're taken as part of a name, since a file's name
-  can have them. So each of these can still release a reviewer, with exit code 0:
-  - a no-break space at either end of a pattern, when a plain space comes before the reviewers
-  - an owners file with nothing but a no-break space, which is a pattern that names nobody
-  - a byte-order mark at the start of an argument, or of a list's later line, as `$(cat LIST)` or
-    joining two lists can leave. Only at the start of a list is it dropped, so a file whose name
-    really begins with one needs git's quotes there.
+- **Should a damaged attachment in the archive stop a run?** If a `--patch` run has to compare with
+  one that can't be read, it's refused, as it is for other damaged messages. It could instead mark
+  those files `(new)`. A run without `--patch` gets past it.
 
 ## Rules that must always hold
 1. My message lists exactly the changed files whose last matching pattern names me.
@@ -21,6 +17,9 @@
 7. A file goes to the same reviewers whether I give it as an argument or in a list.
 8. A dry run names just the messages that a real run would send through a working relay, in the same
    order.
+9. My attachment is exactly the sections of the files listed for me, byte for byte.
+10. A file is marked unchanged only if my last request carried the same diff for it.
+11. A patch sends its files to the same reviewers as a list of those files would.
 
 ## Other rules
 - A released reviewer stays released, even if they own a changed file again. If it has no other owner,
@@ -44,12 +43,33 @@
 - `./a` and `a` are one file, which is listed once, in the order given. A path can't be absolute, end
   in a slash or contain `..` as a name. The file needn't exist, since the change may delete it.
 - Setting only one of the login's two variables is refused, in a dry run too.
-- If any option but `--files-from` is repeated, the last one counts.
+- If any option but `--files-from` or `--patch` is repeated, the last one counts. A second `--patch` is
+  refused, and so is one with a file argument or `--files-from`.
 - A file argument is read as a list's line is. One with a character below a space is refused. One that
   begins with `"` is a name in git's quotes, and is refused if it isn't one, as `"a" "b"` isn't. An
   empty argument is refused, and an empty line is skipped.
 - A name with a control character, a quote, a backslash or bytes that aren't UTF-8 is shown in git's
   quotes.
+- Invisible characters, such as a no-break space or a byte-order mark, are part of a name or a pattern.
+  Only a byte-order mark at the very start of a list or of the owners file is dropped.
+- A patch's section runs from a line that begins `diff --git ` to the next. Its names follow `a/` and
+  `b/`, and obey the rules for paths. Added, deleted, binary and mode-only files all count.
+- A rename changes the old name and then the new, and its section belongs to both. A copy changes only
+  the new one. A file with several sections is listed once, and files keep the patch's order.
+- A patch is refused, with its name and a line's number, for text before the first section, a line that
+  doesn't belong in a section, names without `a/` and `b/`, a hunk with more or fewer lines than its
+  header says, or a last line with no newline. So is a section that names different files without
+  being a rename or a copy, or that stops where git never would, as before its first hunk.
+- An empty line in a hunk is an empty line of context, as git's `diff.suppressBlankEmpty` prints it.
+- An empty patch is a change with no files, so it needs `--allow-empty`.
+- With `--patch`, a request has one attachment, `review.patch`, of type `text/x-patch`, which is
+  archived with it. It has each of the reviewer's sections once, in the patch's order. A release has none.
+- If those sections come to more than `--max-patch` bytes, the request has no attachment, and begins by
+  saying that the diff was too large. The limit is a whole number, 0 or more.
+- In a follow-up with `--patch`, even one that's too large, each file is marked `(new)`, `(changed)` or
+  `(unchanged)`, against the attachment of that reviewer's last request about the change. If that had no
+  attachment, they're all new. A held request counts as sent, and one that was refused or given up on
+  doesn't. A first request has no marks, and a reviewer whose files are all unchanged is still mailed.
 - A change is known by its exact name within one archive, whoever runs the tool. The name is one line
   with no space at either end, and can't begin with a byte-order mark.
 - If the relay refuses one message, the others are still sent, and the refused one counts as never
