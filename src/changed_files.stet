@@ -25,11 +25,15 @@ pub fn FilePath.parse(text: Str) -> FilePath {
 
 // Reads an argument or a list's line, as `git diff --name-only` prints a path.
 pub fn parse_given(given: Str) -> FilePath {
+  FilePath.parse(read_name(given) else fail InvalidPath { given })
+}
+
+// Reads one name as git prints it, either bare or in quotes.
+pub fn read_name(given: Str) -> Text? {
   // git quotes every control character. A bare one means that this is several paths, or part of
   // another kind of list, such as that of -z or --name-status. It would go to the wrong reviewers.
-  if given.bytes.any(byte => byte < ' ') { fail InvalidPath { given } }
-  name = if given.starts_with("\"") { unquote(given) } else { Text(given) }
-  FilePath.parse(name else fail InvalidPath { given })
+  if given.bytes.any(byte => byte < ' ') { return none }
+  if given.starts_with("\"") { unquote(given) } else { Text(given) }
 }
 
 // Reads one path from each line that isn't empty.
