@@ -3,7 +3,12 @@ import system
 import ./changed_files { FilePath }
 
 // The lines from one `diff --git` to the next.
-pub data Section { path: FilePath, text: List<u8> }
+pub data Section { path: FilePath, renamed_from: FilePath? = none, text: List<u8> }
+
+// Returns the files that the section changes, and so belongs to.
+pub fn Section.paths(self) -> List<FilePath> {
+  if @renamed_from is some(old_path) { [old_path, @path] } else { [@path] }
+}
 
 pub table Problem | message: LogLine {
   text_before     | "there's text before the first diff --git line"
@@ -55,6 +60,10 @@ fn Lines.next(edit self, prefix: Str = "") -> [u8]? {
   line
 }
 
+fn Lines.skip_any(edit self, prefixes: [Str]) -> Bool {
+  prefixes.any(prefix => @next(prefix) is not none)
+}
+
 // Reads a line that git always prints at this point.
 fn Lines.demand(edit self, prefix: Str = "") -> [u8] { @next(prefix) else fail @unexpected() }
 
@@ -72,21 +81,79 @@ fn read_section(text: [u8], lines_before: Int) -> Section {
   claim if succeeds { result.text == text }
 
   var lines = Lines { rest: text, number: lines_before }
-  names = lines.next("diff --git ") else fail InvalidPatch { line_number: 1, problem: :text_before }
-  path = read_names(names) catch problem { fail lines.invalid(problem) }
-  has_change = read_header(edit lines)
-  has_contents = read_contents(edit lines, path)
-  if not lines.rest.is_empty() or not (has_change or has_contents) { fail lines.unexpected() }
-  Section { path, text }
+  written = lines.next("diff --git ")
+    else fail InvalidPatch { line_number: 1, problem: :text_before }
+  header = read_header(edit lines)
+  names = read_names(written, header.move) catch problem {
+    fail InvalidPatch { line_number: lines_before + 1, problem }
+  }
+
+  has_contents = read_binary(edit lines) or read_hunks(edit lines, names)
+  if not lines.rest.is_empty() or not (header.has_change or has_contents) {
+    fail lines.unexpected()
+  }
+
+  is_rename = header.move is some(move) and move.kind is :renamed
+  Section {
+    path: names.new_path,
+    renamed_from: if is_rename { names.old_path } else { none },
+    text,
+  }
 }
 
-// Reads the two names on a section's first line. They may have spaces, but they're the same size.
-fn read_names(names: [u8]) -> FilePath {
-  (old_name, rest) = (names[..names.size / 2], names[names.size / 2..])
-  new_name = rest.strip_prefix(" ") else fail Problem.bad_names
-  path = read_path(old_name, "a/")
-  if read_path(new_name, "b/") != path { fail Problem.bad_names }
-  path
+table MoveKind | word: Str {
+  renamed      | "rename"
+  copied       | "copy"
+}
+
+// The names on a pair of lines such as `rename from` and `rename to`, as they're written there.
+data Move { kind: MoveKind, old_name: List<u8>, new_name: List<u8> }
+
+// The lines before a section's contents. Some, such as a new mode, are a change in themselves.
+data Header { move: Move? = none, has_change: Bool = false }
+
+fn read_header(edit lines: Lines) -> Header {
+  var header = Header {}
+  loop {
+    if header.move is none and read_move(edit lines) is some(move) {
+      header = Header { move, has_change: true }
+    } else if lines.next("old mode ") is not none {
+      _ = lines.demand("new mode ")
+      header.has_change = true
+    } else if lines.skip_any(["new file mode ", "deleted file mode "]) {
+      header.has_change = true
+    } else if not lines.skip_any(["index ", "similarity index ", "dissimilarity index "]) {
+      return header
+    }
+  }
+}
+
+fn read_move(edit lines: Lines) -> Move? {
+  for kind in MoveKind.all {
+    old_name = lines.next("{kind.word} from ") else continue
+    return Move { kind, old_name, new_name: lines.demand("{kind.word} to ") }
+  }
+
+  none
+}
+
+data Names { old_path: FilePath, new_path: FilePath }
+
+// Reads the two names on a section's first line. They may have spaces, so they're told apart by
+// size. The old one is a/ and the name that it moved from, or else it's as long as the new one.
+fn read_names(written: [u8], move: Move?) -> Names {
+  old_size = if move is some(moved) { "a/".size + moved.old_name.size } else { written.size / 2 }
+  if written.get(old_size) != ' ' { fail Problem.bad_names }
+  old_path = read_path(written[..old_size], "a/")
+  new_path = read_path(written[old_size + 1..], "b/")
+  is_consistent = match move {
+    some(moved) =>
+      old_path == read_path(moved.old_name, "") and new_path == read_path(moved.new_name, "")
+    none => old_path == new_path
+  }
+
+  if not is_consistent { fail Problem.bad_names }
+  Names { old_path, new_path }
 }
 
 fn read_path(written: [u8], prefix: Str) -> FilePath {
@@ -95,27 +162,44 @@ fn read_path(written: [u8], prefix: Str) -> FilePath {
   FilePath.parse(path) catch _ { fail Problem.bad_path }
 }
 
-// Reads the lines before a section's contents. Returns whether they're a change in themselves.
-fn read_header(edit lines: Lines) -> Bool {
-  var has_change = false
+// Reads what git prints for a binary file, with or without --binary. Returns false if it isn't one.
+fn read_binary(edit lines: Lines) -> Bool {
+  if lines.next("Binary files ") is not none { return true }
+  rest = lines.next("GIT binary patch") else return false
+  if not rest.is_empty() { fail lines.invalid(:stray_line) }
+
+  // The second hunk undoes the first.
+  read_binary_hunk(edit lines)
+  if not lines.rest.is_empty() { read_binary_hunk(edit lines) }
+  true
+}
+
+fn read_binary_hunk(edit lines: Lines) {
+  if not lines.skip_any(["literal ", "delta "]) { fail lines.unexpected() }
   loop {
-    if lines.next("old mode ") is not none {
-      _ = lines.demand("new mode ")
-      has_change = true
-    } else if ["new file mode ", "deleted file mode "].any(start => lines.next(start) is not none) {
-      has_change = true
-    } else if ["index ", "dissimilarity index "].all(start => lines.next(start) is none) {
-      return has_change
-    }
+    line = lines.demand()
+    if line.is_empty() { return }
+    if not is_binary_line(line) { fail lines.invalid(:stray_line) }
   }
 }
 
-// Reads how the file's contents differ. Returns false if the section doesn't say.
-fn read_contents(edit lines: Lines, path: FilePath) -> Bool {
+// A letter gives a count of 1 to 52 bytes, and then each four of them are five characters.
+fn is_binary_line(line: [u8]) -> Bool {
+  count = match line.first() {
+    some('A'..='Z') => Int(line[0]) - 'A' + 1
+    some('a'..='z') => Int(line[0]) - 'a' + 27
+    else => return false
+  }
+
+  line.size == 1 + 5 * count.ceil_div(4)
+}
+
+// Reads how a text file's contents differ. Returns false if the section doesn't say.
+fn read_hunks(edit lines: Lines, names: Names) -> Bool {
   old_label = lines.next("--- ") else return false
-  check_label(old_label, "a/", path) catch problem { fail lines.invalid(problem) }
+  check_label(old_label, "a/", names.old_path) catch problem { fail lines.invalid(problem) }
   new_label = lines.demand("+++ ")
-  check_label(new_label, "b/", path) catch problem { fail lines.invalid(problem) }
+  check_label(new_label, "b/", names.new_path) catch problem { fail lines.invalid(problem) }
 
   read_hunk(edit lines)
   while lines.rest.starts_with("@@ ") { read_hunk(edit lines) }

@@ -2,7 +2,26 @@ const head = "diff --git a/a.c b/a.c\nindex 5626abf..f719efd 100644\n--- a/a.c\n
 const edited = head + "@@ -1 +1 @@\n-one\n+two\n"
 const modes = "old mode 100644\nnew mode 100755\n"
 
-fn names(patch: [u8]) -> List<Text> { parse(patch).map(section => Text(section.path)) }
+const binary = """
+  diff --git a/logo.png b/logo.png
+  index bdc955b7b2e610ad5a72302b139a2e6cb325519a..8835708590a9afa236e1bbad18df9d23de82ccd3 100644
+  GIT binary patch
+  literal 2
+  JcmZQz0ssI600RI3
+
+  literal 2
+  JcmZQz1ONa700IC2
+
+
+  """
+
+fn moved(written: Str, word: Str, old_name: Str, new_name: Str) -> Text {
+  "diff --git {written}\nsimilarity index 90%\n{word} from {old_name}\n{word} to {new_name}\n"
+}
+
+fn names(patch: [u8]) -> List<Text> {
+  parse(patch).flat_map(section => section.paths()).map(path => Text(path))
+}
 
 fn check_refused(patch: [u8], line_number: Int, problem: Problem) {
   _ = parse(patch) catch e {
@@ -45,6 +64,48 @@ test "a name may have spaces, or be in git's quotes" {
   expect names("diff --git {written}\n{modes}") == [Text(name)]
   expect names(edited.replace("a.c\n+++ b/a.c", "a.c\t\n+++ b/a.c\t").replace("a.c", "my a.c"))
     == ["my a.c"]
+}
+
+test "a rename changes the old name and then the new, and a copy only the new" {
+  contents = each("", modes, "--- a/x\n+++ b/y\n@@ -1 +1 @@\n-a\n+b\n")
+  expect names(moved("a/x b/y", "rename", "x", "y") + contents) == ["x", "y"]
+  expect names(moved("a/x b/y", "copy", "x", "y") + contents) == ["y"]
+}
+
+test "a rename's own lines say where its old name ends" {
+  expect names(moved("a/x b/y b/z", "rename", "x", "y b/z")) == ["x", "y b/z"]
+  expect names(moved("a/x b/y b/z", "rename", "x b/y", "z")) == ["x b/y", "z"]
+  expect names(moved("a/x b/x b/x b/x", "rename", "x", "x b/x b/x")) == ["x", "x b/x b/x"]
+  expect names(moved(`"a/\303\251 r" b/r 2`, "rename", `"\303\251 r"`, "r 2")) == ["é r", "r 2"]
+  expect names(moved(`a/r 2 "b/\303\251 r"`, "rename", "r 2", `"\303\251 r"`)) == ["r 2", "é r"]
+}
+
+test "a rename or a copy that doesn't add up is refused" {
+  word = each("rename", "copy")
+  check_refused(
+    moved(each("x y", "a/z b/y", "a/x b/z", "a/x", "a/x b/x"), word, "x", "y"),
+    1,
+    :bad_names,
+  )
+  check_refused(moved("a/x b/y", word, "a/x", "b/y"), 1, :bad_names)
+  check_refused(moved("a/../x b/y", word, "../x", "y"), 1, :bad_path)
+  check_refused(moved("a/x b/y", word, "x", "y") + "rename from z\nrename to y\n", 5, :stray_line)
+  check_refused("diff --git a/x b/y\nrename from x\ncopy to y\n", 3, :stray_line)
+  check_refused("diff --git a/x b/y\n{word} from x\n", 2, :unfinished)
+}
+
+test "a binary file counts, with or without its contents" {
+  named = "diff --git a/b b/b\nindex daa8f61..10f50c4 100644\nBinary files a/b and b/b differ\n"
+  expect names(binary + named + binary.replace("literal", "delta") + edited)
+    == ["logo.png", "b", "logo.png", "a.c"]
+  check_refused(named + "@@ -1 +1 @@\n x\n", 4, :stray_line)
+}
+
+test "a binary file's contents are refused if they're cut short, or have other lines" {
+  check_refused(binary[..binary.size - 1], 8, :unfinished)
+  check_refused(binary.replace("JcmZQz0ssI600RI3", each("junk", "JcmZQz", "+a")), 5, :stray_line)
+  check_refused(binary.replace("patch\n", "patch\njunk\n"), 4, :stray_line)
+  check_refused(binary + each("\n", "junk\n", "literal 0\n"), 10, :stray_line)
 }
 
 test "a hunk's lines may hold anything" {
@@ -106,11 +167,11 @@ test "a patch that's cut anywhere in a section with one hunk is refused" {
 }
 
 test "no damage makes the parser panic, or blame a line that isn't there" (
-  at: u8,
+  at: u16,
   removed: u8,
   added: List<u8>,
 ) {
-  whole = (edited + "diff --git a/run b/run\n{modes}").bytes
+  whole = (edited + moved("a/x b/y", "rename", "x", "y") + modes + binary).bytes
   start = Int(at) % whole.size
   patch = concat([whole[..start], added, whole[min(start + Int(removed) % 8, whole.size)..]])
   _ = parse(patch) catch e {
