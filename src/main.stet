@@ -1,4 +1,5 @@
 // review-mail CHANGE [FILE...] --from ADDRESS
+// review-mail CHANGE --patch FILE --from ADDRESS
 //
 // Reads the command line and the inputs, plans the run, and sends its messages.
 import cli
@@ -9,6 +10,7 @@ import ./changed_files { FilePath }
 import ./delivery { letter_line, send_letters, warn }
 import ./messages { Author, Change, ChangeName }
 import ./owners { Rule }
+import ./patch { Section }
 import ./planning { RoutedFile, has_no_repeats }
 import ./relay { Login, Relay, Transfer }
 
@@ -60,6 +62,7 @@ data Options {
   change: ChangeName,                // the change's name, the same in each rerun
   files: List<Text>,                 // all of its files, from the top of the project
   files_from: List<cli.FileOrDash>,  // read more files, one on each line
+  patches: List<cli.FileOrDash>,     // take the files from one patch, as git diff prints it
   from: Text,                        // your mail address
   owners: cli.File?,                 // the owners file (default: OWNERS)
   archive: cli.File?,                // the folder for sent.mbox (default: .review-mail)
@@ -72,6 +75,7 @@ Options is cli.Cli {
   change as "CHANGE"
   files as "FILE"
   files_from as "--files-from LIST"
+  patches as "--patch FILE"
   from as "--from ADDRESS"
   archive as "--archive DIR"
   dry_run as "-n --dry-run"
@@ -120,6 +124,33 @@ fn read_paths(operands: [Text], lists: [cli.FileOrDash]) -> List<FilePath> {
   }
 }
 
+// Returns none for a run without --patch.
+fn read_patch(options: Options) -> List<Section>? {
+  // A patch is the whole change, so nothing else that names files is ever left unread.
+  claim if succeeds {
+    match result {
+      some(sections) => patch.parse returned sections
+        and options.patches.size == 1
+        and options.files.is_empty()
+        and options.files_from.is_empty()
+      none => options.patches.is_empty()
+    }
+  }
+
+  source = try options.patches.first()
+  if options.patches.size > 1 or not options.files.is_empty() or not options.files_from.is_empty() {
+    fail InvalidInput { message: "--patch can't go with a file, --files-from or another --patch" }
+  }
+
+  text = io.reader_or_stdin(source.path()).read_all() catch e {
+    fail InvalidInput { message: "{e.unquoted()}" }
+  }
+
+  patch.parse(text) catch e {
+    fail InvalidInput { message: "{source.path()?.display() else "standard input"}: {e}" }
+  }
+}
+
 fn read_login() -> Login? {
   match (settings.text("REVIEW_MAIL_USER"), settings.secret("REVIEW_MAIL_PASSWORD")) {
     (some(user), some(password)) => Login { user: copy Str(user), password }
@@ -145,7 +176,9 @@ fn report_unowned(files: [RoutedFile]) {
 }
 
 spec fn were_inputs_accepted() -> Bool {
-  read_rules returned _ and read_paths returned _ and read_login returned _
+  read_rules returned _
+    and (read_patch returned some(_) or read_paths returned _)
+    and read_login returned _
 }
 
 fn run(options: Options) -> u8 {
@@ -154,7 +187,12 @@ fn run(options: Options) -> u8 {
     change.name == options.change
       and Text(change.author) == options.from
       and (last read_rules returned read and identical(read, rules))
-      and read_paths(options.files, options.files_from) returned paths
+      and any read_patch(_) returned sections {
+        match sections {
+          some(given) => paths == patch.changed_paths(given)
+          none => read_paths(options.files, options.files_from) returned paths
+        }
+      }
   }
 
   claim if succeeds and not options.dry_run { (result == 0) == send returned true }
@@ -172,7 +210,10 @@ fn run(options: Options) -> u8 {
     else fail InvalidInput { message: "--from has to be a mail address, such as ann@example.com" }
   change = Change { name: options.change, author }
   rules = read_rules(options.owners?.path() else "OWNERS")
-  paths = read_paths(options.files, options.files_from)
+  paths = match read_patch(options) {
+    some(sections) => patch.changed_paths(sections)
+    none => read_paths(options.files, options.files_from)
+  }
 
   // A command that fails in a pipe gives an empty list too, and a release can't be taken back.
   if paths.is_empty() and not options.allow_empty {

@@ -10,6 +10,17 @@ pub fn Section.paths(self) -> List<FilePath> {
   if @renamed_from is some(old_path) { [old_path, @path] } else { [@path] }
 }
 
+// Returns each changed file once, in the patch's order.
+pub fn changed_paths(sections: [Section]) -> List<FilePath> {
+  claim result.all_distinct(path => path)
+  claim every path: FilePath {
+    result.has(path)
+      == any section in sections { section.path == path or section.renamed_from == path }
+  }
+
+  Set.of(sections.flat_map(section => section.paths())).keys()
+}
+
 pub table Problem | message: LogLine {
   text_before     | "there's text before the first diff --git line"
   stray_line      | "this line doesn't belong in a section"
