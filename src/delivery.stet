@@ -9,8 +9,14 @@ import ./relay { Relay, SendError, Transfer }
 pub fn warn(message: Str) { Log.line("review-mail: {system.unquoted_line(message)}") }
 
 pub fn letter_line(letter: Letter) -> Text {
+  size = match letter.attachment {
+    :absent => ""
+    :diff(text) => ", {text.size} bytes"
+    :too_large => ", diff too large"
+  }
+
   match letter.kind {
-    :request => "request: {letter.to} ({letter.files.size.with_noun("file", "files")})"
+    :request => "request: {letter.to} ({letter.files.size.with_noun("file", "files")}{size})"
     :release => "release: {letter.to}"
   }
 }

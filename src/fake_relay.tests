@@ -22,7 +22,18 @@ pub fn Mail.field(self, name: Str) -> Text? { mime.Headers.parse(@text).get_text
 
 pub fn Mail.body(self) -> Text {
   (root, _) = mime.parse(@text, mime.Limits {})
-  root.text_lossy()
+  root.body_parts("text/plain").map(part => part.text_lossy()).join("")
+}
+
+// Returns the contents of review.patch, which is the only attachment that a message may have.
+pub fn Mail.attachment(self) -> List<u8>? {
+  (root, problems) = mime.parse(@text, mime.Limits {})
+  files = root.attachments()
+  expect problems.is_empty() and files.size <= 1
+  file = try files.first()
+  expect file.headers.file_name() == "review.patch"
+    and file.headers.content_type() == "text/x-patch"
+  file.decoded_body_strict()
 }
 
 pub type Mailroom { answers: Map<Text, Answer> = Map(), delivered: List<Mail> = [] }

@@ -10,9 +10,10 @@ import ./changed_files { FilePath }
 import ./delivery { letter_line, send_letters, warn }
 import ./messages { Author, Change, ChangeName }
 import ./owners { Rule }
-import ./patch { Section }
-import ./planning { RoutedFile, has_no_repeats }
+import ./patch
+import ./planning { Letter, RoutedFile, has_no_repeats }
 import ./relay { Login, Relay, Transfer }
+import ./shares { ByteLimit, Diff }
 
 // Every message goes through `deliver`, whose claims say that it's saved first. It's either one of
 // the plan's, or the one that an earlier run left held.
@@ -62,7 +63,8 @@ data Options {
   change: ChangeName,                // the change's name, the same in each rerun
   files: List<Text>,                 // all of its files, from the top of the project
   files_from: List<cli.FileOrDash>,  // read more files, one on each line
-  patches: List<cli.FileOrDash>,     // take the files from one patch, as git diff prints it
+  patches: List<cli.FileOrDash>,     // what git diff prints, in place of the files
+  max_patch: ByteLimit = 1_000_000,  // the largest diff to attach to a request
   from: Text,                        // your mail address
   owners: cli.File?,                 // the owners file (default: OWNERS)
   archive: cli.File?,                // the folder for sent.mbox (default: .review-mail)
@@ -76,6 +78,7 @@ Options is cli.Cli {
   files as "FILE"
   files_from as "--files-from LIST"
   patches as "--patch FILE"
+  max_patch as "--max-patch BYTES"
   from as "--from ADDRESS"
   archive as "--archive DIR"
   dry_run as "-n --dry-run"
@@ -125,11 +128,12 @@ fn read_paths(operands: [Text], lists: [cli.FileOrDash]) -> List<FilePath> {
 }
 
 // Returns none for a run without --patch.
-fn read_patch(options: Options) -> List<Section>? {
+fn read_patch(options: Options) -> Diff? {
   // A patch is the whole change, so nothing else that names files is ever left unread.
   claim if succeeds {
     match result {
-      some(sections) => patch.parse returned sections
+      some(diff) => patch.parse returned diff.sections
+        and diff.max_bytes == options.max_patch
         and options.patches.size == 1
         and options.files.is_empty()
         and options.files_from.is_empty()
@@ -146,9 +150,11 @@ fn read_patch(options: Options) -> List<Section>? {
     fail InvalidInput { message: "{e.unquoted()}" }
   }
 
-  patch.parse(text) catch e {
+  sections = patch.parse(text) catch e {
     fail InvalidInput { message: "{source.path()?.display() else "standard input"}: {e}" }
   }
+
+  Diff { sections, max_bytes: options.max_patch }
 }
 
 fn read_login() -> Login? {
@@ -183,15 +189,14 @@ spec fn were_inputs_accepted() -> Bool {
 
 fn run(options: Options) -> u8 {
   // It sends for the change that was named, by the owners and the files that were read.
-  claim before send(_, _, change, rules, paths) {
+  claim before send(_, _, change, rules, paths, diff) {
     change.name == options.change
       and Text(change.author) == options.from
       and (last read_rules returned read and identical(read, rules))
-      and any read_patch(_) returned sections {
-        match sections {
-          some(given) => paths == patch.changed_paths(given)
-          none => read_paths(options.files, options.files_from) returned paths
-        }
+      and read_patch(options) returned diff
+      and match diff {
+        some(given) => paths == patch.changed_paths(given.sections)
+        none => read_paths(options.files, options.files_from) returned paths
       }
   }
 
@@ -199,7 +204,7 @@ fn run(options: Options) -> u8 {
 
   // Nothing is reported, sent or written until every input has been accepted.
   claim before Console.print(_) { were_inputs_accepted() }
-  claim before send(_, _, _, _, _) { were_inputs_accepted() }
+  claim before send(_, _, _, _, _, _) { were_inputs_accepted() }
 
   // A dry run sends nothing and writes no file.
   claim if options.dry_run { send never called } else { preview never called }
@@ -210,8 +215,9 @@ fn run(options: Options) -> u8 {
     else fail InvalidInput { message: "--from has to be a mail address, such as ann@example.com" }
   change = Change { name: options.change, author }
   rules = read_rules(options.owners?.path() else "OWNERS")
-  paths = match read_patch(options) {
-    some(sections) => patch.changed_paths(sections)
+  diff = read_patch(options)
+  paths = match diff {
+    some(given) => patch.changed_paths(given.sections)
     none => read_paths(options.files, options.files_from)
   }
 
@@ -223,31 +229,50 @@ fn run(options: Options) -> u8 {
   login = read_login()
   folder: Path = options.archive?.path() else ".review-mail"
   if options.dry_run {
-    preview(folder, change, rules, paths)
+    preview(folder, change, rules, paths, diff)
     return 0
   }
 
   address =
     options.relay else settings.parse_peer("localhost:25") else panic("it's a valid address")
   relay = Relay { address, login }
-  if send(relay, folder, change, rules, paths) { 0 } else { exit_not_sent }
+  if send(relay, folder, change, rules, paths, diff) { 0 } else { exit_not_sent }
 }
 
-fn preview(folder: Path, change: Change, rules: [Rule], paths: [FilePath]) {
+// Gives each request its share of the diff, if there is one.
+fn with_shares(letters: [Letter], diff: Diff?) -> List<Letter> {
+  claim match diff {
+    some(given) => result == letters.map(letter => shares.attach(letter, given))
+    none => result == letters
+  }
+
+  given = diff else return copy letters
+  letters.map(letter => shares.attach(letter, given))
+}
+
+fn preview(folder: Path, change: Change, rules: [Rule], paths: [FilePath], diff: Diff?) {
   proved require has_no_repeats(paths)
 
   snapshot = peek(folder, change.name) catch e { fail InvalidInput { message: "{e}" } }
   plan = planning.plan(rules, paths, snapshot.history)
+  letters = with_shares(plan.letters, diff)
   report_unowned(plan.unowned)
   if snapshot.to_resend is some(outgoing) { Console.print("would resend: {outgoing.to}") }
-  for letter in plan.letters {
+  for letter in letters {
     Console.print("would send {letter_line(letter)}")
     for path in letter.files { Console.print("  {path.listed()}") }
   }
 }
 
 // Returns whether every message was sent.
-fn send(relay: Relay, folder: Path, change: Change, rules: [Rule], paths: [FilePath]) -> Bool {
+fn send(
+  relay: Relay,
+  folder: Path,
+  change: Change,
+  rules: [Rule],
+  paths: [FilePath],
+  diff: Diff?,
+) -> Bool {
   proved require has_no_repeats(paths)
 
   // The plan is made from this change's messages in the archive. Its unowned files are reported,
@@ -256,7 +281,7 @@ fn send(relay: Relay, folder: Path, change: Change, rules: [Rule], paths: [FileP
     about == change
       and any Archive.history(_, name) returned history {
         name == change.name
-          and letters == planning.plan(rules, paths, history).letters
+          and letters == with_shares(planning.plan(rules, paths, history).letters, diff)
           and report_unowned(planning.plan(rules, paths, history).unowned) called
       }
   }
@@ -266,8 +291,9 @@ fn send(relay: Relay, folder: Path, change: Change, rules: [Rule], paths: [FileP
   var archive = Archive.open(folder) catch e { fail InvalidInput { message: "{e}" } }
   history = archive.history(change.name) catch e { fail InvalidInput { message: "{e}" } }
   plan = planning.plan(rules, paths, history)
+  letters = with_shares(plan.letters, diff)
   report_unowned(plan.unowned)
-  send_letters(relay, edit archive, change, plan.letters)
+  send_letters(relay, edit archive, change, letters)
 }
 
 fn main() -> u8 {

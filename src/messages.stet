@@ -31,6 +31,8 @@ const change_field = "X-Review-Change"
 const reviewer_field = "X-Review-Reviewer"
 const kind_field = "X-Review-Kind"
 
+const attachment_name = "review.patch"
+
 pub fn compose(change: Change, letter: Letter, now: Moment, unique_id: Str) -> Outgoing {
   claim if succeeds { result.to == letter.to and result.sender == change.author }
   claim if succeeds {
@@ -68,10 +70,19 @@ fn mail_for(change: Change, letter: Letter) -> smtp.Mail {
   claim values_of(result, "X-Review-Kind") == [letter.kind.name]
 
   // A request is its opening, and then a line for each of the letter's files, and nothing else.
-  claim result.html is none and result.attachments.is_empty()
+  claim result.html is none
   claim match letter.kind {
     :request => result.text == opening(change.name, letter) + letter.files.map(file_line).join("")
     :release => result.text == opening(change.name, letter)
+  }
+
+  // Its only attachment is the letter's diff, if that has one.
+  claim match letter.attachment {
+    :diff(diff) => result.attachments is [file]
+      and file.name == "review.patch"
+      and file.media_type == "text/x-patch"
+      and file.bytes == diff
+    :absent | :too_large => result.attachments.is_empty()
   }
 
   var headers: List<smtp.Header> = [
@@ -95,15 +106,25 @@ fn mail_for(change: Change, letter: Letter) -> smtp.Mail {
     to: [smtp.Mailbox { name: "", address: letter.to.address() }],
     subject,
     text,
+    attachments: match letter.attachment {
+      :diff(bytes) => [smtp.Attachment { name: attachment_name, media_type: "text/x-patch", bytes }]
+      :absent | :too_large => []
+    },
     headers,
   }
 }
 
 // Returns all of a message's text apart from its list of files.
 fn opening(name: Str, letter: Letter) -> Text {
+  notice = if letter.attachment is :too_large {
+    "The diff was too large to attach.\n\n"
+  } else {
+    ""
+  }
+
   match letter.kind {
-    :request if letter.first_id is none => "Please review your files in {name}:\n\n"
-    :request => "There's a new push to {name}. Your files to review are now:\n\n"
+    :request if letter.first_id is none => "{notice}Please review your files in {name}:\n\n"
+    :request => "{notice}There's a new push to {name}. Your files to review are now:\n\n"
     :release => """
       You no longer own any file in {name}, so you're released from its review.
       You won't get any more requests for it.

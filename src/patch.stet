@@ -10,6 +10,10 @@ pub fn Section.paths(self) -> List<FilePath> {
   if @renamed_from is some(old_path) { [old_path, @path] } else { [@path] }
 }
 
+pub fn Section.is_for_any(self, files: Set<FilePath>) -> Bool {
+  files.has(@path) or (@renamed_from is some(old_path) and files.has(old_path))
+}
+
 // Returns each changed file once, in the patch's order.
 pub fn changed_paths(sections: [Section]) -> List<FilePath> {
   claim result.all_distinct(path => path)

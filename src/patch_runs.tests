@@ -1,6 +1,7 @@
 // These tests run the real main with --patch.
+import extra/mbox
 import server/scenarios { CommandResult, read_file, run_command, write_file }
-import ./fake_relay { FakeRelay, Mailroom, relay_port }
+import ./fake_relay { FakeRelay, Mail, Mailroom, relay_port }
 import ./main
 
 with FakeRelay = Mailroom.new()
@@ -23,6 +24,10 @@ fn push_patch(text: [u8], options: Str = "") -> CommandResult {
   push("--patch fix.diff {options}")
 }
 
+fn last_mail(name: Str) -> Mail {
+  FakeRelay.mails().last_where(mail => mail.to == "{name}@x.test") else panic("no mail for {name}")
+}
+
 // A section that changes a file's only line.
 fn edited(name: Str, line: Str = "two") -> Text {
   "diff --git a/{name} b/{name}\nindex 5626abf..f719efd 100644\n--- a/{name}\n+++ b/{name}\n"
@@ -38,8 +43,9 @@ test "a patch's files are routed as a list of them is, from a file or a pipe" wi
   with_tool(() => {
     text = edited("z.c") + renamed("db/u.sql", "u.sql") + edited("a.lock") + edited("z.c")
     write_file("fix.diff", text)
-    expect push("-n --patch {each("fix.diff", "-")}", input: text)
-      == push("-n z.c db/u.sql u.sql a.lock")
+    sized = push("-n --patch {each("fix.diff", "-")}", input: text)
+    unsized = sized.stdout.replace(", 279 bytes", "").replace(", 89 bytes", "")
+    expect CommandResult { ..sized, stdout: unsized } == push("-n z.c db/u.sql u.sql a.lock")
   })
 }
 
@@ -96,5 +102,63 @@ test "an empty patch is a change with no files" with scenarios {
   with_tool(() => {
     expect push_patch(edited("a.c")).exit_code == 0
     expect push_patch("", "--allow-empty") == CommandResult { stdout: "release: ann@x.test\n" }
+    expect last_mail("ann").attachment() is none
+  })
+}
+
+test "each request has its files' sections, byte for byte, and is archived with them"
+    with scenarios {
+  with_tool(() => {
+    latin = concat([edited("a.c", "caf").trim_suffix("\n"), [0xe9, 0], "\r\n"])
+    (shared, inside) = (renamed("db/u.sql", "u.sql"), renamed("db/v.sql", "db/w.sql"))
+    expect push_patch(concat([latin, shared, edited("a.lock"), inside, edited("a.c")]))
+      == CommandResult {
+        stdout: """
+          unowned: a.lock
+          request: ann@x.test (2 files, 282 bytes)
+          request: bob@x.test (3 files, 184 bytes)
+
+          """,
+      }
+
+    expect last_mail("ann").body() == "Please review your files in fix:\n\n  a.c\n  u.sql\n"
+    expect last_mail("ann").attachment() == concat([latin, shared, edited("a.c")])
+    expect last_mail("bob").attachment() == concat([shared, inside])
+    expect mbox.parse(read_file(archive_file) else "").map(entry => entry.bytes.utf8_lossy())
+      == FakeRelay.mails().map(mail => mail.text)
+  })
+}
+
+test "a share that's over the limit is left out, and its request says so" with scenarios {
+  with_tool(() => {
+    expect push_patch(edited("a.c") + edited("db/u.sql", "two!"), "--max-patch 115").stdout
+      == "request: ann@x.test (1 file, 95 bytes)\nrequest: bob@x.test (1 file, diff too large)\n"
+    expect last_mail("ann").attachment() is not none and last_mail("bob").attachment() is none
+    expect last_mail("bob").body()
+      == "The diff was too large to attach.\n\nPlease review your files in fix:\n\n  db/u.sql\n"
+  })
+}
+
+test "the limit is 1000000 bytes, unless it's set" with scenarios {
+  with_tool(() => {
+    (size, options, shown) = each(
+      (1_000_000, "", "1000000 bytes"),
+      (1_000_001, "", "diff too large"),
+      (1_000_001, "--max-patch 0 --max-patch {Int.max_value()}", "1000001 bytes"),
+      (100, "--max-patch 0", "diff too large"),
+    )
+
+    text = edited("a.c", "x".repeat(size - edited("a.c", "").size))
+    expect push_patch(text, "-n {options}").stdout
+      == "would send request: ann@x.test (1 file, {shown})\n  a.c\n"
+  })
+}
+
+test "the limit is a whole number, and does nothing without a patch" with scenarios {
+  with_tool(() => {
+    expect push("-n a.c --max-patch 0") == push("-n a.c")
+    result = push_patch(edited("a.c"), "--max-patch={each("-1", "1.5", "1M", "")}")
+    expect result.exit_code == 2 and result.stderr.contains("--max-patch")
+    expect FakeRelay.mails().is_empty()
   })
 }

@@ -7,8 +7,17 @@ pub type Kind = request | release
 // An earlier message about this change. A history lists them in the order they were sent.
 pub data Sent { to: Reviewer, kind: Kind, id: Text }
 
+// Only a request in a run with --patch has a diff, or would have had one.
+pub type Attachment = absent | diff(List<u8>) | too_large
+
 // A message to send. `first_id` is the message that began its thread, unless this one does.
-pub data Letter { to: Reviewer, kind: Kind, files: List<FilePath>, first_id: Text? }
+pub data Letter {
+  to: Reviewer,
+  kind: Kind,
+  files: List<FilePath>,
+  first_id: Text?,
+  attachment: Attachment = :absent,
+}
 
 pub data RoutedFile { path: FilePath, owners: List<Reviewer> }
 
@@ -82,6 +91,9 @@ pub fn plan(rules: [Rule], paths: [FilePath], history: [Sent]) -> Plan {
 
   // Nobody is released from a review that they were never asked for.
   claim every letter in result.letters { letter.kind is :request or letter.first_id is not none }
+
+  // A share of the diff is only added afterward, so it has no say in who gets what.
+  claim every letter in result.letters { letter.attachment is :absent }
 
   files = paths.map(path => RoutedFile { path, owners: owners_of(rules, Text(path)) })
   reviewers = active_reviewers(files, history)
