@@ -8,6 +8,7 @@ import json { Json }
 import system
 import extra/mbox
 import ./messages { Outgoing }
+import ./owners { Reviewer }
 import ./planning { Sent }
 
 // `offset` is where the message's entry belongs in sent.mbox. `is_confirmed` is set once the relay
@@ -43,24 +44,31 @@ pub fn Archive.open(folder: Path) -> Archive {
   Archive { folder, turn, log: io.open_appender(mbox_path(folder)) }
 }
 
-// Returns the messages about one change, oldest first. A held message counts as sent, so the
-// caller has to see it through before sending any other.
-pub fn Archive.history(self, change_name: Str) -> List<Sent> {
+// The messages about one change, oldest first. Only each reviewer's last request is kept whole.
+pub data History { sent: List<Sent> = [], last_requests: Map<Reviewer, List<u8>> = Map() }
+
+// Adds the next message, if it's about this change.
+fn History.add(edit self, message: [u8], change_name: Str) {
+  sent = messages.recognize(message, change_name) else return
+  if sent.kind is :request { @last_requests[sent.to] = message }
+  @sent.push(sent)
+}
+
+// A held message counts as sent, so the caller has to see it through before sending any other.
+pub fn Archive.history(self, change_name: Str) -> History {
   read_history(@log.file, read_pending(@folder), change_name)
 }
 
 // What a run would find: `Archive.history`, and the message that `Archive.recover` would return.
-pub data Snapshot { history: List<Sent>, to_resend: Outgoing? }
+pub data Snapshot { history: History, to_resend: Outgoing? }
 
 // Creates and changes nothing.
 pub fn peek(folder: Path, change_name: Str) -> Snapshot {
   file = io.open(mbox_path(folder)) catch io.Error { reason: :missing, .. } {
-    held = read_pending(folder) else return Snapshot { history: [], to_resend: none }
-    sent = messages.recognize(held.outgoing.text, change_name)
-    return Snapshot {
-      history: if sent is some(found) { [found] } else { [] },
-      to_resend: if held.is_confirmed { none } else { held.outgoing },
-    }
+    held = read_pending(folder) else return Snapshot { history: History {}, to_resend: none }
+    var history = History {}
+    history.add(held.outgoing.text, change_name)
+    return Snapshot { history, to_resend: if held.is_confirmed { none } else { held.outgoing } }
   }
 
   file.lock(shared: true)
@@ -74,24 +82,22 @@ pub fn peek(folder: Path, change_name: Str) -> Snapshot {
   }
 }
 
-fn read_history(file: io.File, pending: Pending?, change_name: Str) -> List<Sent> {
+fn read_history(file: io.File, pending: Pending?, change_name: Str) -> History {
   end = if pending is some(held) and ends_with_entry(file, held) {
     held.offset
   } else {
     file.size()
   }
 
-  var reader = mbox.Reader.new(), at: Size = 0, history = List<Sent>()
+  var reader = mbox.Reader.new(), at: Size = 0, history = History {}
   reader.max_message_bytes = system.no_limit  // Whatever was sent has to be read back.
   {
     while reader.next(() => next_chunk(file, edit at, end)) is some(message) {
-      if messages.recognize(message.bytes, change_name) is some(sent) { history.push(sent) }
+      history.add(message.bytes, change_name)
     }
 
-    if pending is some(held)
-        and not has_buried_entry(file, held)
-        and messages.recognize(held.outgoing.text, change_name) is some(sent) {
-      history.push(sent)
+    if pending is some(held) and not has_buried_entry(file, held) {
+      history.add(held.outgoing.text, change_name)
     }
   } catch e {
     if e is io.Error(cause) { fail cause }

@@ -5,12 +5,12 @@
 import cli
 import io
 import settings
-import ./archive { Archive, peek }
+import ./archive { Archive, History, peek }
 import ./changed_files { FilePath }
 import ./delivery { letter_line, send_letters, warn }
 import ./messages { Author, Change, ChangeName }
 import ./owners { Rule }
-import ./patch
+import ./patch { Section }
 import ./planning { Letter, RoutedFile, has_no_repeats }
 import ./relay { Login, Relay, Transfer }
 import ./shares { ByteLimit, Diff }
@@ -239,28 +239,49 @@ fn run(options: Options) -> u8 {
   if send(relay, folder, change, rules, paths, diff) { 0 } else { exit_not_sent }
 }
 
+// Returns the sections that a letter's files are to be compared with.
+fn earlier_sections(letter: Letter, history: History) -> List<Section> {
+  claim if succeeds and letter.kind is :request {
+    match history.last_requests.get(letter.to) {
+      some(message) => messages.attached_sections(message) == result
+      none => result.is_empty()
+    }
+  }
+
+  if letter.kind is :release { return [] }
+  message = history.last_requests.get(letter.to) else return []
+  messages.attached_sections(message) else fail InvalidInput {
+    message: "in the archive, the last request to {letter.to} has a damaged attachment",
+  }
+}
+
 // Gives each request its share of the diff, if there is one.
-fn with_shares(letters: [Letter], diff: Diff?) -> List<Letter> {
-  claim match diff {
-    some(given) => result == letters.map(letter => shares.attach(letter, given))
-    none => result == letters
+fn with_shares(letters: [Letter], diff: Diff?, history: History) -> List<Letter> {
+  claim if succeeds {
+    match diff {
+      some(given) => result.size == letters.size and every at, letter in letters {
+        earlier_sections(letter, history) returns earlier
+          and result[at] == shares.attach(letter, given, earlier)
+      }
+      none => result == letters
+    }
   }
 
   given = diff else return copy letters
-  letters.map(letter => shares.attach(letter, given))
+  letters.map(letter => shares.attach(letter, given, earlier_sections(letter, history)))
 }
 
 fn preview(folder: Path, change: Change, rules: [Rule], paths: [FilePath], diff: Diff?) {
   proved require has_no_repeats(paths)
 
   snapshot = peek(folder, change.name) catch e { fail InvalidInput { message: "{e}" } }
-  plan = planning.plan(rules, paths, snapshot.history)
-  letters = with_shares(plan.letters, diff)
+  plan = planning.plan(rules, paths, snapshot.history.sent)
+  letters = with_shares(plan.letters, diff, snapshot.history)
   report_unowned(plan.unowned)
   if snapshot.to_resend is some(outgoing) { Console.print("would resend: {outgoing.to}") }
   for letter in letters {
     Console.print("would send {letter_line(letter)}")
-    for path in letter.files { Console.print("  {path.listed()}") }
+    for line in messages.file_lines(letter) { Console.print(line) }
   }
 }
 
@@ -281,8 +302,12 @@ fn send(
     about == change
       and any Archive.history(_, name) returned history {
         name == change.name
-          and letters == with_shares(planning.plan(rules, paths, history).letters, diff)
-          and report_unowned(planning.plan(rules, paths, history).unowned) called
+          and with_shares(
+            planning.plan(rules, paths, history.sent).letters,
+            diff,
+            history,
+          ) returned letters
+          and report_unowned(planning.plan(rules, paths, history.sent).unowned) called
       }
   }
 
@@ -290,8 +315,8 @@ fn send(
 
   var archive = Archive.open(folder) catch e { fail InvalidInput { message: "{e}" } }
   history = archive.history(change.name) catch e { fail InvalidInput { message: "{e}" } }
-  plan = planning.plan(rules, paths, history)
-  letters = with_shares(plan.letters, diff)
+  plan = planning.plan(rules, paths, history.sent)
+  letters = with_shares(plan.letters, diff, history)
   report_unowned(plan.unowned)
   send_letters(relay, edit archive, change, letters)
 }

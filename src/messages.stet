@@ -3,7 +3,8 @@ import smtp
 import extra/mime
 import ./changed_files { FilePath }
 import ./owners { Reviewer }
-import ./planning { Kind, Letter, Sent }
+import ./patch { Section }
+import ./planning { Kind, Letter, Mark, Sent }
 
 // Reruns read the name back from a header, which would drop a byte-order mark at its start.
 pub type ChangeName = Text
@@ -49,7 +50,17 @@ spec fn values_of(mail: smtp.Mail, name: Str) -> [Text] {
   mail.headers.filter(header => header.name == name).map(header => header.value)
 }
 
-fn file_line(path: FilePath) -> Text { "  {path.listed()}\n" }
+fn file_line(path: FilePath, mark: Mark?) -> Text {
+  if mark is some(shown) { "  {path.listed()} ({shown.name})" } else { "  {path.listed()}" }
+}
+
+// Returns a letter's list of files, as it's shown in the mail and in a dry run.
+pub fn file_lines(letter: Letter) -> List<Text> {
+  claim result.size == letter.files.size
+  claim every at, path in letter.files { result[at] == file_line(path, letter.marks.get(at)) }
+
+  List.filled_by(letter.files.size, at => file_line(letter.files[at], letter.marks.get(at)))
+}
 
 fn mail_for(change: Change, letter: Letter) -> smtp.Mail {
   // It's from the author, and to the letter's reviewer alone.
@@ -72,7 +83,8 @@ fn mail_for(change: Change, letter: Letter) -> smtp.Mail {
   // A request is its opening, and then a line for each of the letter's files, and nothing else.
   claim result.html is none
   claim match letter.kind {
-    :request => result.text == opening(change.name, letter) + letter.files.map(file_line).join("")
+    :request => result.text
+      == opening(change.name, letter) + file_lines(letter).map(line => "{line}\n").join("")
     :release => result.text == opening(change.name, letter)
   }
 
@@ -100,7 +112,10 @@ fn mail_for(change: Change, letter: Letter) -> smtp.Mail {
   }
 
   var text = opening(change.name, letter)
-  if letter.kind is :request { text.add(letter.files.map(file_line).join("")) }
+  if letter.kind is :request {
+    text.add(file_lines(letter).map(line => "{line}\n").join(""))
+  }
+
   smtp.Mail {
     sender: smtp.Mailbox { name: "", address: change.author.address() },
     to: [smtp.Mailbox { name: "", address: letter.to.address() }],
@@ -155,4 +170,13 @@ fn read_sent(headers: mime.Headers) -> Sent? {
     kind: try Kind.from_name(try headers.get_text(kind_field)),
     id: try mime.parse_message_ids(try headers.get("Message-ID")).first(),
   }
+}
+
+// Returns the sections in a request's attachment, if it has one, or none if they can't all be read.
+pub fn attached_sections(message: [u8]) -> List<Section>? {
+  (root, problems) = mime.parse(message, mime.Limits {})
+  if not problems.is_empty() { return none }
+  files = root.attachments()
+  file = files.first_where(part => part.headers.file_name() == attachment_name) else return some([])
+  patch.parse(file.decoded_body_strict()) catch _ { none }
 }

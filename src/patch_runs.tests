@@ -1,6 +1,6 @@
 // These tests run the real main with --patch.
 import extra/mbox
-import server/scenarios { CommandResult, read_file, run_command, write_file }
+import server/scenarios { CommandResult, read_file, remove_file, run_command, write_file }
 import ./fake_relay { FakeRelay, Mail, Mailroom, relay_port }
 import ./main
 
@@ -160,5 +160,89 @@ test "the limit is a whole number, and does nothing without a patch" with scenar
     result = push_patch(edited("a.c"), "--max-patch={each("-1", "1.5", "1M", "")}")
     expect result.exit_code == 2 and result.stderr.contains("--max-patch")
     expect FakeRelay.mails().is_empty()
+  })
+}
+
+fn listed(name: Str) -> List<Text> {
+  last_mail(name).body().lines().filter_map(line => line.strip_prefix("  ").map(rest => Text(rest)))
+}
+
+test "a follow-up marks each file against the last request, and a first has no marks"
+    with scenarios {
+  with_tool(() => {
+    expect push_patch(edited("a.c") + edited("b.c", "three") + edited("c.c")).exit_code == 0
+    expect listed("ann") == ["a.c", "b.c", "c.c"]
+    expect push_patch(edited("a.c") + edited("b.c")).exit_code == 0
+
+    text = edited("a.c") + edited("b.c", "three") + edited("c.c") + edited("db/u.sql")
+    expect push_patch(text, each("", "--max-patch 0")).exit_code == 0
+    expect listed("ann") == ["a.c (unchanged)", "b.c (changed)", "c.c (new)"]
+    expect listed("bob") == ["db/u.sql"]
+  })
+}
+
+test "a reviewer whose files are all unchanged is still mailed" with scenarios {
+  with_tool(() => {
+    for _ in 0..2 {
+      expect push_patch(edited("a.c")).stdout == "request: ann@x.test (1 file, 95 bytes)\n"
+    }
+
+    expect last_mail("ann").body()
+      == "There's a new push to fix. Your files to review are now:\n\n  a.c (unchanged)\n"
+    expect last_mail("ann").attachment() == concat([edited("a.c")])
+  })
+}
+
+test "every file is new after a request with no attachment" with scenarios {
+  with_tool(() => {
+    expect push_patch(edited("a.c")).exit_code == 0
+    expect push(each("a.c", "--patch fix.diff --max-patch 0")).exit_code == 0
+    expect push_patch(edited("a.c")).exit_code == 0 and listed("ann") == ["a.c (new)"]
+    expect push("a.c").exit_code == 0 and listed("ann") == ["a.c"]
+  })
+}
+
+test "all of a file's sections are compared, and a rename's counts for both names" with scenarios {
+  with_tool(() => {
+    (first, second) = (edited("a.c"), edited("a.c", "three"))
+    expect push_patch(first + renamed("x", "y") + second + edited("b.c")).exit_code == 0
+    again = each(first, second, second + first, first + second.replace("three", "three\r"))
+    expect push_patch(edited("b.c") + renamed("x", "y") + edited("x") + again).exit_code == 0
+    expect listed("ann") == ["b.c (unchanged)", "x (changed)", "y (unchanged)", "a.c (changed)"]
+  })
+}
+
+test "a held request counts as the last, and a refused one doesn't" with scenarios {
+  with_tool(() => {
+    expect push_patch(edited("a.c")).exit_code == 0
+    is_held = each(true, false)
+    FakeRelay.set_answer("ann@x.test", if is_held { :hang_up } else { :refuse_message })
+    expect push_patch(edited("a.c", "three")).exit_code == 1
+    FakeRelay.set_answer("ann@x.test", :accept)
+    if is_held and each(false, true) { remove_file(archive_file) }
+
+    line = if is_held { "a.c (unchanged)" } else { "a.c (changed)" }
+    expect push("-n --patch fix.diff").stdout.ends_with("  {line}\n")
+    expect push("--patch fix.diff").exit_code == 0 and listed("ann") == [line]
+  })
+}
+
+test "a damaged attachment only stops a run that has to compare with it" with scenarios {
+  with_tool(() => {
+    expect push_patch(edited("a.c")).exit_code == 0
+    whole = read_file(archive_file) else panic("it has been archived")
+    (before_end, _) = whole.cut_text(whole.lines()[whole.lines().size - 2])
+    damaged =
+      each(whole.replace("ZGlmZ", "Z!lmZ"), whole.replace("ZGlmZ", "AAAAA"), Text(before_end))
+    write_file(archive_file, damaged)
+
+    expect push("--patch fix.diff {each("", "-n")}") == CommandResult {
+      exit_code: 2,
+      stderr: "review-mail: in the archive, the last request to ann@x.test has a damaged attachment\n",
+    }
+
+    expect FakeRelay.mails().size == 1 and read_file(archive_file) == damaged
+    expect push_patch(edited("db/u.sql"), "-n").stdout.ends_with("release: ann@x.test\n")
+    expect push("a.c").exit_code == 0 and push_patch(edited("a.c")).exit_code == 0
   })
 }

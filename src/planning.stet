@@ -10,13 +10,18 @@ pub data Sent { to: Reviewer, kind: Kind, id: Text }
 // Only a request in a run with --patch has a diff, or would have had one.
 pub type Attachment = absent | diff(List<u8>) | too_large
 
+// How a file's sections compare with those in its reviewer's last request.
+pub type Mark = new | changed | unchanged
+
 // A message to send. `first_id` is the message that began its thread, unless this one does.
+// A follow-up with --patch has a mark for each of its files, and any other letter has none.
 pub data Letter {
   to: Reviewer,
   kind: Kind,
   files: List<FilePath>,
   first_id: Text?,
   attachment: Attachment = :absent,
+  marks: List<Mark> = [],
 }
 
 pub data RoutedFile { path: FilePath, owners: List<Reviewer> }
@@ -93,7 +98,7 @@ pub fn plan(rules: [Rule], paths: [FilePath], history: [Sent]) -> Plan {
   claim every letter in result.letters { letter.kind is :request or letter.first_id is not none }
 
   // A share of the diff is only added afterward, so it has no say in who gets what.
-  claim every letter in result.letters { letter.attachment is :absent }
+  claim every letter in result.letters { letter.attachment is :absent and letter.marks.is_empty() }
 
   files = paths.map(path => RoutedFile { path, owners: owners_of(rules, Text(path)) })
   reviewers = active_reviewers(files, history)

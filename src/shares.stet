@@ -1,7 +1,7 @@
-// Gives each request its reviewer's share of the diff.
+// Gives each request its reviewer's share of the diff, and says what's different since their last.
 import ./changed_files { FilePath }
 import ./patch { Section }
-import ./planning { Letter }
+import ./planning { Letter, Mark }
 
 pub type ByteLimit = Int where it >= 0, "can't be negative"
 
@@ -19,10 +19,27 @@ spec fn text_of(sections: [Section], files: [FilePath]) -> [u8] {
     .flat_map(section => section.text)
 }
 
-pub fn attach(take letter: Letter, diff: Diff) -> Letter {
+spec fn has_section(sections: [Section], path: FilePath) -> Bool {
+  any section in sections { belongs_to(section, path) }
+}
+
+spec fn diff_of(sections: [Section], path: FilePath) -> [u8] {
+  sections.filter(section => belongs_to(section, path)).flat_map(section => section.text)
+}
+
+spec fn is_true_mark(mark: Mark, path: FilePath, now: [Section], earlier: [Section]) -> Bool {
+  match mark {
+    :new => not has_section(earlier, path)
+    :changed => has_section(earlier, path) and diff_of(earlier, path) != diff_of(now, path)
+    :unchanged => has_section(earlier, path) and diff_of(earlier, path) == diff_of(now, path)
+  }
+}
+
+// `earlier` is what was attached to the last request that this reviewer was sent.
+pub fn attach(take letter: Letter, diff: Diff, earlier: [Section]) -> Letter {
   // A release stays as it is, and a request keeps its reviewer, its files and its thread.
   claim if (old letter).kind is :release { result == old letter }
-  claim result == Letter { ..old letter, attachment: result.attachment }
+  claim result == Letter { ..old letter, attachment: result.attachment, marks: result.marks }
 
   // A request has exactly the sections of its files, unless they come to more than the limit.
   spec share = text_of(diff.sections, (old letter).files)
@@ -34,9 +51,52 @@ pub fn attach(take letter: Letter, diff: Diff) -> Letter {
     }
   }
 
+  // A follow-up marks each file by its sections in the whole patch, even if they aren't attached.
+  claim if result.kind is :request {
+    result.marks.size == (if result.first_id is none { 0 } else { result.files.size })
+      and every at, mark in result.marks {
+        is_true_mark(mark, result.files[at], diff.sections, earlier)
+      }
+  }
+
   if letter.kind is :release { return letter }
   files = Set.of(letter.files)
   sections = diff.sections.filter(section => section.is_for_any(files))
   text = sections.flat_map(section => section.text)
-  Letter { ..letter, attachment: if text.size > diff.max_bytes { :too_large } else { :diff(text) } }
+  marks = if letter.first_id is none { [] } else { compare(letter.files, sections, earlier) }
+  Letter {
+    ..letter,
+    attachment: if text.size > diff.max_bytes { :too_large } else { :diff(text) },
+    marks,
+  }
+}
+
+fn compare(files: [FilePath], now: [Section], earlier: [Section]) -> List<Mark> {
+  claim result.size == files.size
+  claim every at, mark in result { is_true_mark(mark, files[at], now, earlier) }
+
+  (diffs, earlier_diffs) = (diffs_by_file(now), diffs_by_file(earlier))
+  files.map(path => match earlier_diffs.get(path) {
+    none => Mark.new
+    some(text) => if diffs.get(path) == text { :unchanged } else { :changed }
+  })
+}
+
+fn diffs_by_file(sections: [Section]) -> Map<FilePath, List<u8>> {
+  claim every path: FilePath {
+    match result.get(path) {
+      some(text) => has_section(sections, path) and text == diff_of(sections, path)
+      none => not has_section(sections, path)
+    }
+  }
+
+  var diffs = Map<FilePath, List<u8>>()
+  for section in sections {
+    diffs.get_or_insert(section.path, []).extend(section.text)
+    if section.renamed_from is some(old_path) and old_path != section.path {
+      diffs.get_or_insert(old_path, []).extend(section.text)
+    }
+  }
+
+  diffs
 }
