@@ -65,13 +65,61 @@ fn Pattern.matches(self, file: File) -> Bool {
 data OwnersLine { pattern: Pattern, people: List<Person> }
 type Troubles = List<(Person, Answer)> where it.size <= 2
 
+// A patch draws on few files and edits, so that one push often repeats part of another.
+type Spot = top | nested | spaced
+
+fn Spot.file(self) -> File {
+  match self {
+    :top => [:code]
+    :nested => [:src, :code]
+    :spaced => [:db, :notes]
+  }
+}
+
+type Edit = rewrite | rewrite_with_cr | rename_from(Spot) | copy_from(Spot)
+data Section { spot: Spot, edit_made: Edit }
+
+fn Section.files(self) -> List<File> {
+  if @edit_made is :rename_from(source) { [source.file(), @spot.file()] } else { [@spot.file()] }
+}
+
+fn Section.text(self) -> Text {
+  name = path_of(@spot.file())
+  match @edit_made {
+    :rewrite | :rewrite_with_cr => {
+      ending = if @edit_made is :rewrite { "\n" } else { "\r\n" }
+      "diff --git a/{name} b/{name}\n--- a/{name}\n+++ b/{name}\n@@ -1 +1 @@\n-a\n+b{ending}"
+    }
+    :rename_from(source) | :copy_from(source) => {
+      (word, from) =
+        (if @edit_made is :copy_from(_) { "copy" } else { "rename" }, path_of(source.file()))
+      "diff --git a/{from} b/{name}\n{word} from {from}\n{word} to {name}\n"
+    }
+  }
+}
+
+fn sections_of(sections: [Section], files: [File]) -> List<Section> {
+  sections.filter(section => section.files().any(file => files.has(file)))
+}
+
+fn text_of(sections: [Section]) -> Text { sections.map(section => section.text()).join("") }
+
+type Given = list(List<File>) | patch(List<Section>) | limited_patch(List<Section>, u8)
+
 // `by_default` goes on a first line for `*`, so that most files have an owner to lose.
 data Push {
   topic: Topic,
   by_default: List<Person>,
   lines: List<OwnersLine>,
-  files: List<File>,
+  given: Given,
   troubles: Troubles,
+}
+
+fn Push.files(self) -> List<File> {
+  match @given {
+    :list(files) => files
+    :patch(sections) | :limited_patch(sections, _) => sections.flat_map(section => section.files())
+  }
 }
 
 fn Push.owners_file(self) -> Text {
@@ -100,37 +148,73 @@ fn Push.answer(self, person: Person) -> Answer {
 fn is_unconfirmed(answer: Answer) -> Bool { answer is :lose_message | :hang_up | :garble }
 
 // A message that a reviewer is owed. With no files, it's a release.
-data Owed { topic: Topic, to: Person, files: List<File>, is_first: Bool }
+// `share` is set for a request in a run with a patch, and `earlier` is what the last one carried.
+data Owed {
+  topic: Topic,
+  to: Person,
+  files: List<File>,
+  is_first: Bool,
+  share: List<Section>? = none,
+  is_too_large: Bool = false,
+  earlier: List<Section>,
+}
+
+fn Owed.attached(self) -> List<Section>? {
+  if @is_too_large { none } else { @share }
+}
+
+fn Owed.mark(self, file: File) -> Str {
+  share = @share else return ""
+  if @is_first { return "" }
+  (now, before) = (text_of(sections_of(share, [file])), text_of(sections_of(@earlier, [file])))
+  if before.is_empty() { " (new)" } else if before == now { " (unchanged)" } else { " (changed)" }
+}
+
+fn Owed.file_lines(self) -> List<Text> { @files.map(file => "  {path_of(file)}{@mark(file)}") }
 
 fn Owed.kind(self) -> Str {
   if @files.is_empty() { "release" } else { "request" }
 }
 
 fn Owed.line(self) -> Text {
-  count = if @files.is_empty() { "" } else { " ({@files.size.with_noun("file", "files")})" }
+  size = match @share {
+    none => ""
+    some(share) => if @is_too_large { ", diff too large" } else { ", {text_of(share).size} bytes" }
+  }
+
+  count = if @files.is_empty() { "" } else { " ({@files.size.with_noun("file", "files")}{size})" }
   "{@kind()}: {@to.address()}{count}"
 }
 
-// `asked` and `released` count a held message as sent.
+// `asked`, `released` and `last_attached` count a held message as sent.
 data Model {
   asked: Set<(Topic, Person)> = Set(),
   released: Set<(Topic, Person)> = Set(),
   first_ids: Map<(Topic, Person), Text> = Map(),
+  last_attached: Map<(Topic, Person), List<Section>> = Map(),
   held: Owed? = none,
   confirmed: List<Text> = [],
 }
 
 fn Model.owed(self, step: Push) -> List<Owed> {
   Person.all.filter_map(to => {
-    files = Set.of(step.files).keys().filter(file => step.owners(file).has(to))
+    files = Set.of(step.files()).keys().filter(file => step.owners(file).has(to))
     is_first = not @asked.has((step.topic, to))
     if @released.has((step.topic, to)) or (is_first and files.is_empty()) { return none }
-    Owed { topic: step.topic, to, files, is_first }
+    earlier = @last_attached.get((step.topic, to)) else []
+    var owed = Owed { topic: step.topic, to, files, is_first, earlier }
+    if not files.is_empty() and step.given is :patch(sections) | :limited_patch(sections, _) {
+      share = sections_of(sections, files)
+      owed.is_too_large = step.given is :limited_patch(_, limit) and text_of(share).size > limit
+      owed.share = share
+    }
+
+    owed
   })
 }
 
 fn Model.unowned_lines(self, step: Push) -> List<Text> {
-  Set.of(step.files).keys().filter_map(file => {
+  Set.of(step.files()).keys().filter_map(file => {
     people = step.owners(file)
     if not people.all(person => @released.has((step.topic, person))) { return none }
     names = people.map(person => person.address()).join(", ")
@@ -145,8 +229,10 @@ fn Model.check_try(edit self, owed: Owed, answer: Answer, edit mails: List<Mail>
   mail = mails.remove(at)
   expect mail.sender == "me@x.test" and mail.field("To") == mail.to
   expect mail.field("Subject") == "{if owed.is_first { "" } else { "Re: " }}[review] {owed.topic}"
-  expect mail.body().lines()[2..].map(line => Text(line))
-    == owed.files.map(file => "  {path_of(file)}")
+  expect mail.body().lines()[if owed.is_too_large { 4 } else { 2 }..].map(line => Text(line))
+    == owed.file_lines()
+  expect mail.body().contains("too large") == owed.is_too_large
+  expect mail.attachment()?.utf8_lossy() == owed.attached().map(share => text_of(share))
   expect mail.body().contains("you're released") == owed.files.is_empty()
 
   id = mail.field("Message-ID") else panic("each message has an id")
@@ -160,10 +246,15 @@ fn run_push(step: Push, options: Str = "") -> (CommandResult, List<Mail>) {
   write_file("OWNERS", step.owners_file())
   for person in Person.all { FakeRelay.set_answer(person.address(), step.answer(person)) }
   earlier_count = FakeRelay.mails().size
+  (source, input) = match step.given {
+    :list(files) => ("--files-from -", files.map(path_of).join("\n"))
+    :patch(sections) => ("--patch -", text_of(sections))
+    :limited_patch(sections, limit) => ("--patch - --max-patch {limit}", text_of(sections))
+  }
+
   result = run_command(
-    "{step.topic} --from me@x.test --relay localhost:{relay_port} --allow-empty --files-from - "
-      + options,
-    input: step.files.map(path_of).join("\n"),
+    "{step.topic} --from me@x.test --relay localhost:{relay_port} --allow-empty {source} {options}",
+    input: input,
   )
 
   (result, copy FakeRelay.mails()[earlier_count..])
@@ -174,7 +265,7 @@ fn Model.check_dry_run(self, step: Push) {
   var opening = @unowned_lines(step).map(line => "{line}\n").join("")
   if @held is some(held) { opening.add("would resend: {held.to.address()}\n") }
   messages = @owed(step).map(owed => {
-    "{owed.line()}\n" + owed.files.map(file => "  {path_of(file)}\n").join("")
+    "{owed.line()}\n" + owed.file_lines().map(line => "{line}\n").join("")
   })
 
   (result, arrived) = run_push(step, "--dry-run")
@@ -219,6 +310,7 @@ fn Model.check_push(edit self, step: Push) {
     if is_unconfirmed(answer) or answer is :refuse_session { stop_count += 1 }
     if is_unconfirmed(answer) or answer is :accept {
       @asked.add((owed.topic, owed.to))
+      @last_attached[(owed.topic, owed.to)] = owed.attached() else []
       if owed.files.is_empty() { @released.add((owed.topic, owed.to)) }
     }
   }
@@ -232,18 +324,38 @@ fn Model.check_push(edit self, step: Push) {
   expect archive.map(entry => entry.bytes.utf8_lossy()).sorted() == @confirmed.sorted()
 }
 
-test "any series of pushes sends what a plain model says" (steps: List<Push>) with scenarios {
+fn check_series(steps: [Push]) {
   scenarios.run(main.main, autostart: false, beside: fake_relay.serve, () => {
     var model = Model {}
     for step in steps { model.check_push(step) }
 
     // Once the relay works and the changes are emptied, everyone who was asked is released.
     for topic in Topic.all {
-      model.check_push(Push { topic, by_default: [], lines: [], files: [], troubles: [] })
+      model.check_push(Push { topic, by_default: [], lines: [], given: :list([]), troubles: [] })
     }
 
     expect model.released == model.asked and model.held is none
   })
+}
+
+test "any series of pushes sends what a plain model says" (steps: List<Push>) with scenarios {
+  check_series(steps)
+}
+
+// The next two spend all of their inputs on one kind of run.
+test "any series of lists sends what the model says" (steps: List<(Push, List<File>)>)
+    with scenarios {
+  check_series(steps.map(((step, files)) => Push { ..step, given: :list(files) }))
+}
+
+test "any series of patches to one change is marked as the model says" (
+  lines: List<OwnersLine>,
+  steps: List<(List<Section>, Troubles)>,
+) with scenarios {
+  check_series(steps.map(((sections, troubles)) => {
+    given = Given.patch(sections + [Section { spot: :top, edit_made: :rewrite }])
+    Push { topic: :fix, by_default: [:ann, :bob], lines, given, troubles }
+  }))
 }
 
 // A way to give some of a change's files.
