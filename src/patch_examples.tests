@@ -1,0 +1,315 @@
+// The owner's examples of --patch. Those that are refused are in patch_runs.tests.
+import server/scenarios { CommandResult, run_command }
+import ./main
+
+const owners_text = "* ann@x.test\n/db/ bob@x.test\n*.lock\n"
+
+fn check_preview(files: [(Str, [u8])], options: Str, input: Str, stdout: Str) {
+  scenarios.run(main.main, autostart: false, files: files, () => {
+    expect run_command("fix --from me@x.test --dry-run {options}", input: input)
+      == CommandResult { stdout }
+  })
+}
+
+test "lines in a hunk that look like a section's don't start one" with scenarios {
+  diff = """
+    diff --git a/a.c b/a.c
+    index 4e610c0..dc904e7 100644
+    --- a/a.c
+    +++ b/a.c
+    @@ -1 +1,2 @@
+     int a;
+    +int b;
+    diff --git a/db/u.sql b/db/u.sql
+    index ab290eb..a14050d 100644
+    --- a/db/u.sql
+    +++ b/db/u.sql
+    @@ -1 +1 @@
+    -select 1;
+    +select 2;
+    \\ No newline at end of file
+    diff --git a/deps.lock b/deps.lock
+    index 626799f..8c1384d 100644
+    --- a/deps.lock
+    +++ b/deps.lock
+    @@ -1 +1 @@
+    -v1
+    +v2
+    diff --git a/notes.txt b/notes.txt
+    index 18c48b9..c0cc851 100644
+    --- a/notes.txt
+    +++ b/notes.txt
+    @@ -1,2 +1,3 @@
+    --- a/db/x.sql
+    +++ b/db/x.sql
+    +diff --git a/db/x.sql b/db/x.sql
+     end
+
+    """
+
+  report = """
+    unowned: deps.lock
+    would send request: ann@x.test (2 files, 285 bytes)
+      a.c
+      notes.txt
+    would send request: bob@x.test (1 file, 155 bytes)
+      db/u.sql
+
+    """
+
+  check_preview([("OWNERS", owners_text), ("fix.diff", diff)], "--patch fix.diff", "", report)
+}
+
+test "copies, renames and deletions go to their owners" with scenarios {
+  diff = """
+    diff --git a/t.sql b/db/copy.sql
+    similarity index 100%
+    copy from t.sql
+    copy to db/copy.sql
+    diff --git a/db/old.sql b/lib/new.sql
+    similarity index 100%
+    rename from db/old.sql
+    rename to lib/new.sql
+    diff --git a/my a.c b/my b.c
+    similarity index 100%
+    rename from my a.c
+    rename to my b.c
+    diff --git a/zap.c b/zap.c
+    deleted file mode 100644
+    index 23e2a05..0000000
+    --- a/zap.c
+    +++ /dev/null
+    @@ -1 +0,0 @@
+    -gone();
+
+    """
+
+  report = """
+    would send request: bob@x.test (2 files, 196 bytes)
+      db/copy.sql
+      db/old.sql
+    would send request: ann@x.test (4 files, 316 bytes)
+      lib/new.sql
+      my a.c
+      my b.c
+      zap.c
+
+    """
+
+  check_preview([("OWNERS", owners_text), ("fix.diff", diff)], "--patch fix.diff", "", report)
+}
+
+test "quoted names, links, binary files and modes are read from a pipe" with scenarios {
+  diff = """
+    diff --git "a/db/caf\\303\\251.sql" "b/db/caf\\303\\251.sql"
+    index f434ee3..5f15b13 100644
+    --- "a/db/caf\\303\\251.sql"
+    +++ "b/db/caf\\303\\251.sql"
+    @@ -1 +1 @@
+    -select 'e';\r
+    +select 'é';\r
+    diff --git a/link b/link
+    deleted file mode 100644
+    index 8e27be7..0000000
+    --- a/link
+    +++ /dev/null
+    @@ -1 +0,0 @@
+    -text
+    diff --git a/link b/link
+    new file mode 120000
+    index 0000000..bd36e71
+    --- /dev/null
+    +++ b/link
+    @@ -0,0 +1 @@
+    +logo.png
+    \\ No newline at end of file
+    diff --git a/logo.png b/logo.png
+    index bdc955b7b2e610ad5a72302b139a2e6cb325519a..8835708590a9afa236e1bbad18df9d23de82ccd3 100644
+    GIT binary patch
+    literal 2
+    JcmZQz0ssI600RI3
+
+    literal 2
+    JcmZQz1ONa700IC2
+
+    diff --git a/x b/run.sh b/x b/run.sh
+    old mode 100644
+    new mode 100755
+
+    """
+
+  report = """
+    would send request: bob@x.test (1 file, 182 bytes)
+      db/café.sql
+    would send request: ann@x.test (3 files, 535 bytes)
+      link
+      logo.png
+      x b/run.sh
+
+    """
+
+  check_preview([("OWNERS", owners_text)], "--patch -", diff, report)
+}
+
+const earlier_mail = """
+  From me@x.test Thu Jan  7 12:58:01 2027
+  Date: Thu, 07 Jan 2027 12:58:01 +0000
+  From: me@x.test
+  To: ann@x.test
+  Subject: [review] fix
+  Message-ID: <m1@x.test>
+  X-Review-Change: fix
+  X-Review-Reviewer: ann@x.test
+  X-Review-Kind: request
+  MIME-Version: 1.0
+  Content-Type: multipart/mixed; boundary="=_b1"
+
+  --=_b1
+  Content-Type: text/plain; charset=us-ascii
+  Content-Transfer-Encoding: 7bit
+
+  Please review your files in fix:
+
+    a.c
+    b.c
+    c.c
+
+  --=_b1
+  Content-Type: text/x-patch
+  Content-Transfer-Encoding: base64
+  Content-Disposition: attachment; filename="review.patch"
+
+  ZGlmZiAtLWdpdCBhL2EuYyBiL2EuYwppbmRleCA1NjI2YWJmLi5mNzE5ZWZkIDEwMDY0NAotLS0g
+  YS9hLmMKKysrIGIvYS5jCkBAIC0xICsxIEBACi1vbmUKK3R3bwpkaWZmIC0tZ2l0IGEvYi5jIGIv
+  Yi5jCmluZGV4IDU2MjZhYmYuLjJiZGY2N2EgMTAwNjQ0Ci0tLSBhL2IuYworKysgYi9iLmMKQEAg
+  LTEgKzEgQEAKLW9uZQordGhyZWUKZGlmZiAtLWdpdCBhL2MuYyBiL2MuYwppbmRleCA1NjI2YWJm
+  Li5mNzE5ZWZkIDEwMDY0NAotLS0gYS9jLmMKKysrIGIvYy5jCkBAIC0xICsxIEBACi1vbmUKK3R3
+  bwo=
+  --=_b1--
+
+  From me@x.test Thu Jan  7 12:58:02 2027
+  Date: Thu, 07 Jan 2027 12:58:02 +0000
+  From: me@x.test
+  To: bob@x.test
+  Subject: [review] fix
+  Message-ID: <m2@x.test>
+  X-Review-Change: fix
+  X-Review-Reviewer: bob@x.test
+  X-Review-Kind: request
+  MIME-Version: 1.0
+  Content-Type: text/plain; charset=us-ascii
+  Content-Transfer-Encoding: 7bit
+
+  Please review your files in fix:
+
+    db/u.sql
+
+  From me@x.test Thu Jan  7 12:58:03 2027
+  Date: Thu, 07 Jan 2027 12:58:03 +0000
+  From: me@x.test
+  To: cy@x.test
+  Subject: [review] fix
+  Message-ID: <m3@x.test>
+  X-Review-Change: fix
+  X-Review-Reviewer: cy@x.test
+  X-Review-Kind: request
+  MIME-Version: 1.0
+  Content-Type: text/plain; charset=us-ascii
+  Content-Transfer-Encoding: 7bit
+
+  Please review your files in fix:
+
+    doc/r.md
+
+  From me@x.test Thu Jan  7 12:58:04 2027
+  Date: Thu, 07 Jan 2027 12:58:04 +0000
+  From: me@x.test
+  To: ann@x.test
+  Subject: Re: [review] fix
+  Message-ID: <m4@x.test>
+  X-Review-Change: fix
+  X-Review-Reviewer: ann@x.test
+  X-Review-Kind: request
+  In-Reply-To: <m1@x.test>
+  References: <m1@x.test>
+  MIME-Version: 1.0
+  Content-Type: multipart/mixed; boundary="=_b4"
+
+  --=_b4
+  Content-Type: text/plain; charset=us-ascii
+  Content-Transfer-Encoding: 7bit
+
+  There's a new push to fix. Your files to review are now:
+
+    a.c (unchanged)
+    b.c (changed)
+
+  --=_b4
+  Content-Type: text/x-patch
+  Content-Transfer-Encoding: base64
+  Content-Disposition: attachment; filename="review.patch"
+
+  ZGlmZiAtLWdpdCBhL2EuYyBiL2EuYwppbmRleCA1NjI2YWJmLi5mNzE5ZWZkIDEwMDY0NAotLS0g
+  YS9hLmMKKysrIGIvYS5jCkBAIC0xICsxIEBACi1vbmUKK3R3bwpkaWZmIC0tZ2l0IGEvYi5jIGIv
+  Yi5jCmluZGV4IDU2MjZhYmYuLmY3MTllZmQgMTAwNjQ0Ci0tLSBhL2IuYworKysgYi9iLmMKQEAg
+  LTEgKzEgQEAKLW9uZQordHdvCg==
+  --=_b4--
+
+
+  """
+
+test "follow-ups are marked against the archive, even if they're too large" with scenarios {
+  diff = """
+    diff --git a/a.c b/a.c
+    index 5626abf..f719efd 100644
+    --- a/a.c
+    +++ b/a.c
+    @@ -1 +1 @@
+    -one
+    +two
+    diff --git a/b.c b/b.c
+    index 5626abf..2bdf67a 100644
+    --- a/b.c
+    +++ b/b.c
+    @@ -1 +1 @@
+    -one
+    +three
+    diff --git a/c.c b/c.c
+    index 5626abf..f719efd 100644
+    --- a/c.c
+    +++ b/c.c
+    @@ -1 +1 @@
+    -one
+    +two
+    diff --git a/db/u.sql b/db/u.sql
+    index 5626abf..f719efd 100644
+    --- a/db/u.sql
+    +++ b/db/u.sql
+    @@ -1 +1 @@
+    -one
+    +two
+
+    """
+
+  (limit, size) = each(("", "287 bytes"), ("--max-patch 115", "diff too large"))
+  report = """
+    would send request: ann@x.test (3 files, {size})
+      a.c (unchanged)
+      b.c (changed)
+      c.c (new)
+    would send request: bob@x.test (1 file, 115 bytes)
+      db/u.sql (new)
+    would send request: dee@x.test (1 file, 115 bytes)
+      db/u.sql
+    would send release: cy@x.test
+
+    """
+
+  files: [(Str, [u8])] = [
+    ("OWNERS", "* ann@x.test\n/db/ bob@x.test dee@x.test\n/doc/ cy@x.test\n"),
+    ("fix.diff", diff),
+    (".review-mail/sent.mbox", earlier_mail),
+  ]
+
+  check_preview(files, "--patch fix.diff {limit}", "", report)
+}
