@@ -86,7 +86,17 @@ class Relay(socketserver.ThreadingTCPServer):
 
 
 def listed_files(mail):
-    return [line[2:] for line in mail.get_content().splitlines() if line.startswith("  ")]
+    return [line[2:] for line in mail.get_body().get_content().splitlines() if line.startswith("  ")]
+
+
+def attached_patch(mail):
+    """Returns the bytes of the mail's only attachment, or None if it has none."""
+    attachments = list(mail.iter_attachments())
+    if not attachments:
+        return None
+    [part] = attachments
+    assert (part.get_filename(), part.get_content_type()) == ("review.patch", "text/x-patch")
+    return part.get_payload(decode=True)
 
 
 def self_signed(host):
