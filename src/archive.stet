@@ -49,6 +49,17 @@ pub data History { sent: List<Sent> = [], last_requests: Map<Reviewer, List<u8>>
 
 // Adds the next message, if it's about this change.
 fn History.add(edit self, message: [u8], change_name: Str) {
+  // A request takes the place of its own reviewer's last one, and nothing else does.
+  claim every reviewer: Reviewer {
+    if messages.recognize(message, change_name) returns some(found)
+        and found.kind is :request
+        and found.to == reviewer {
+      @last_requests.get(reviewer) == message
+    } else {
+      @last_requests.get(reviewer) == (old @last_requests).get(reviewer)
+    }
+  }
+
   sent = messages.recognize(message, change_name) else return
   if sent.kind is :request { @last_requests[sent.to] = message }
   @sent.push(sent)

@@ -60,8 +60,7 @@ pub fn attach(take letter: Letter, diff: Diff, earlier: [Section]) -> Letter {
   }
 
   if letter.kind is :release { return letter }
-  files = Set.of(letter.files)
-  sections = diff.sections.filter(section => section.is_for_any(files))
+  sections = sections_for(letter.files, diff.sections)
   text = sections.flat_map(section => section.text)
   marks = if letter.first_id is none { [] } else { compare(letter.files, sections, earlier) }
   Letter {
@@ -71,6 +70,14 @@ pub fn attach(take letter: Letter, diff: Diff, earlier: [Section]) -> Letter {
   }
 }
 
+fn sections_for(files: [FilePath], sections: [Section]) -> List<Section> {
+  claim result.flat_map(section => section.text) == text_of(sections, files)
+  claim every path in files { diff_of(result, path) == diff_of(sections, path) }
+
+  wanted = Set.of(files)
+  sections.filter(section => section.is_for_any(wanted))
+}
+
 fn compare(files: [FilePath], now: [Section], earlier: [Section]) -> List<Mark> {
   claim result.size == files.size
   claim every at, mark in result { is_true_mark(mark, files[at], now, earlier) }
@@ -78,7 +85,7 @@ fn compare(files: [FilePath], now: [Section], earlier: [Section]) -> List<Mark> 
   (diffs, earlier_diffs) = (diffs_by_file(now), diffs_by_file(earlier))
   files.map(path => match earlier_diffs.get(path) {
     none => Mark.new
-    some(text) => if diffs.get(path) == text { :unchanged } else { :changed }
+    some(text) => if text == (diffs.get(path) else []) { :unchanged } else { :changed }
   })
 }
 
