@@ -59,7 +59,7 @@
 - A patch is refused, with its name and a line's number, for text before the first section, a line that
   doesn't belong in a section, names without `a/` and `b/`, a hunk with more or fewer lines than its
   header says, or a last line with no newline. So is a section that names different files without
-  being a rename or a copy, or that stops where git never would, as before its first hunk.
+  being a rename or a copy, or that stops where git never would, as just after `+++`.
 - An empty line in a hunk is an empty line of context, as git's `diff.suppressBlankEmpty` prints it.
 - An empty patch is a change with no files, so it needs `--allow-empty`.
 - With `--patch`, a request has one attachment, `review.patch`, of type `text/x-patch`, which is
@@ -84,5 +84,6 @@
   cut off or the disk breaks before that's recorded. If the run didn't finish archiving the message,
   and a mail program then rewrites the archive, it may be archived twice.
 - Runs that share an archive take turns. Other mail in the archive is kept and ignored, but a damaged
-  message stops the run if its `X-Review-Change` header still names the change.
+  message stops the run if its `X-Review-Change` header still names the change. A damaged
+  attachment only stops a run that has to compare with it.
 - The archive's folder is trusted, and messages that are removed from it go unnoticed.

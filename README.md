@@ -2,6 +2,7 @@
 
 Mails each reviewer one message that lists only the changed files they own. A rerun after a new push
 continues each reviewer's thread, and one who no longer owns any of the files gets a release notice.
+Given a patch, it also sends each reviewer their share of the diff.
 
 ## Running it
 
@@ -28,12 +29,25 @@ After each push, give the change's name and **all** of its files, not just those
     release: bob@example.com
     release: cy@example.com
 
+With `--patch`, give the **whole** change's diff in place of its files. Each request then has the
+sections of its reviewer's files attached, as `review.patch`. A follow-up marks each file as `(new)`,
+`(changed)` or `(unchanged)` since that reviewer's last request:
+
+    $ git diff main... | review-mail fix-login --patch - --from me@example.com --dry-run
+    would send request: ann@example.com (2 files, 312 bytes)
+      src/login.c (unchanged)
+      src/login.h (changed)
+
+If the last request had no attachment, every file is new.
+
 **A release is final** for that change, so if you're unsure of the list, try `--dry-run` first.
 
 | Option | |
 |-|-|
 | `--from ADDRESS` | Your address. It's required. |
 | `--files-from LIST` | Reads more files, one on each line. `-` is standard input. It may be repeated. |
+| `--patch FILE` | Reads what `git diff` prints, with or without `--binary`. `-` is standard input. It can't go with files, a list or a second patch. |
+| `--max-patch BYTES` | The most that one attachment may hold, before encoding. The default is 1000000. A larger share is left out, and its request says so. |
 | `--owners PATH` | The owners file. The default is `OWNERS`. |
 | `--archive DIR` | The folder for the archive, `sent.mbox`. The default is `.review-mail`. Keep it: reruns find their threads there. |
 | `--relay HOST:PORT` | The SMTP relay. The default is `localhost:25`. |
@@ -56,6 +70,12 @@ it as `would resend: bob@example.com`.
 
 - **A list that's cut short, or in another form** such as that of `git status --short`, can't be told
   from a true one, and can release a reviewer. A dry run is the check.
+- **A patch that's cut between hunks or sections** can't be told from a whole one, and can release a
+  reviewer too. Nor can one that's cut just after the header of an added, deleted, renamed, copied or
+  mode-changed file.
+- **Invisible characters are part of a name or a pattern.** So a stray no-break space in the owners
+  file, or a byte-order mark at the start of an argument or of a list's later line, can release a
+  reviewer.
 - **Whoever can write to the archive's folder can have mail sent in your name.** Keep it out of version
   control, and use `--archive` in a checkout that you don't trust.
 
@@ -74,6 +94,19 @@ It's also proved that no run plans from an owners file with no patterns. Reading
 owners file and the files' names, and what a pattern matches, are only tested. That includes which
 patterns and names are refused, and that a name means the same as an argument and in a list.
 
+**A patch** (src/patch.stet and shares.stet). It's proved that:
+- If a patch is accepted, its sections hold all of its bytes, unchanged and in order.
+- A run plans from just the files that those sections name, each once, by the same function as for a
+  list. Adding the diff changes no message's reviewer, files or thread.
+- A request's attachment is exactly the sections of its files, each once and in order. It's left out
+  just when they come to more than the limit. A release has none, and nor does a run without `--patch`.
+- Given the sections of the reviewer's last request, each file in a follow-up is new if it had none
+  there, unchanged if its sections are the same bytes, and otherwise changed. A first request has no
+  marks.
+
+Where a section ends, which files it names, their order, and which patches are refused are only tested.
+So are finding the last request in the archive, and reading its attachment back.
+
 **Any series of runs** (src/series.stet), however the owners and files change, and even if runs send
 only part of their plans. It's proved that:
 - Nothing follows a reviewer's release notice. Once a run in which a mailed reviewer owns nothing has
@@ -91,19 +124,20 @@ archive is only tested. An unconfirmed message and its repeats count as one mess
   reported as sent once it's been confirmed and archived. One refusal doesn't stop the others.
 - Apart from `--help` and a dry run, exit code 0 means that every message was confirmed and archived,
   and 2 means that none was handed to the relay.
-- Nothing is reported, sent or written until the owners file, the files and the login's variables have
-  been accepted. A run that exits with 2 changes no file's contents, though one that's refused for a
-  damaged archive may create an empty `sent.mbox`.
+- Nothing is reported, sent or written until the owners file, the files or the patch, and the login's
+  variables have been accepted. A run that exits with 2 changes no file's contents, though one that's
+  refused for a damaged archive may create an empty `sent.mbox`.
 - The SMTP client gets the mail that was written for the planned message. Its envelope and its To name
   that reviewer alone, its In-Reply-To and References have the plan's first Message-ID, and a request's
-  text is its opening and then a line for each of the plan's files.
+  text is its opening and then a line for each of the plan's files. Its only attachment is the diff that
+  was chosen for it.
 - A dry run sends nothing and writes no file. What it prints, and that a real run then sends just
   that, are only tested.
 
-The wording of the mail and the report, how a name is quoted, and the talk with the relay are only
-tested. That includes TLS, the login, and telling a refusal from an unclear answer. That the client's
-last step was a confirmation is checked on every send. It's only tested that a run gets its mail
-through when the relay and the disk work.
+The wording of the mail and the report, how a name is quoted or marked, how an attachment is encoded,
+and the talk with the relay are only tested. That includes TLS, the login, and telling a refusal from
+an unclear answer. That the client's last step was a confirmation is checked on every send. It's only
+tested that a run gets its mail through when the relay and the disk work.
 
 **The archive** (src/archive.stet). It's proved that:
 - No message is handed to the relay until it's saved in `pending.json`. It stays there until it's been
@@ -120,8 +154,9 @@ they say. Those take back their own bytes if a write or a sync fails. It's only 
 reads back as its message, that runs take turns, and that a kill, a power cut or a failing disk loses
 nothing.
 
-**The tests** compare series of runs with a model, on generated paths and patterns, and with a relay
-that refuses, loses and garbles. They run two at once, edit the archive during a run, and simulate
-kills, power cuts and full or failing disks. Scripts try the built tool with 100,000 files, with
-STARTTLS and a login, with TLS from the start, and against git's reading of the patterns. The last
-two are skipped on a machine where they can't listen on port 465, or that has no git.
+**The tests** compare series of runs with a model, on generated paths, patterns and patches, and with
+a relay that refuses, loses and garbles. They run two at once, edit the archive during a run, and
+simulate kills, power cuts and full or failing disks. Scripts try the built tool with 100,000 files,
+as a list and as a patch, with STARTTLS and a login, with TLS from the start, and against git's
+reading of the patterns and its own diffs. The last three are skipped on a machine where they can't
+listen on port 465, or that has no git.

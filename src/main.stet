@@ -63,7 +63,7 @@ data Options {
   change: ChangeName,                // the change's name, the same in each rerun
   files: List<Text>,                 // all of its files, from the top of the project
   files_from: List<cli.FileOrDash>,  // read more files, one on each line
-  patches: List<cli.FileOrDash>,     // what git diff prints, in place of the files
+  patches: List<cli.FileOrDash>,     // just one patch from git diff, in place of the files
   max_patch: ByteLimit = 1_000_000,  // the largest diff to attach to a request
   from: Text,                        // your mail address
   owners: cli.File?,                 // the owners file (default: OWNERS)
