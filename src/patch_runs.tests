@@ -1,4 +1,5 @@
 // These tests run the real main with --patch.
+import tasks
 import extra/mbox
 import server/scenarios { CommandResult, read_file, remove_file, run_command, write_file }
 import ./fake_relay { FakeRelay, Mail, Mailroom, relay_port }
@@ -244,5 +245,39 @@ test "a damaged attachment only stops a run that has to compare with it" with sc
     expect FakeRelay.mails().size == 1 and read_file(archive_file) == damaged
     expect push_patch(edited("db/u.sql"), "-n").stdout.ends_with("release: ann@x.test\n")
     expect push("a.c").exit_code == 0 and push_patch(edited("a.c")).exit_code == 0
+  })
+}
+
+// Checks each of Ann's follow-ups against the request before it in her mailbox, which shows one
+// copy of each Message-ID.
+fn check_marks_in_mailbox() {
+  mails = Map.of(FakeRelay.mails(), mail => (mail.field("Message-ID") else "", mail)).values()
+  for at in 1..mails.size {
+    mark = if mails[at].attachment() == mails[at - 1].attachment() {
+      "unchanged"
+    } else {
+      "changed"
+    }
+
+    expect mails[at].body().ends_with("  a.c ({mark})\n")
+  }
+}
+
+test "of two runs at once, the second is marked against the first" with scenarios {
+  with_tool(() => {
+    expect push_patch(edited("a.c")).exit_code == 0
+    text = edited("a.c", "three")
+    results = simulate(only: [], () => tasks.map_index(2, _ => push("--patch -", input: text)))
+    expect results.all(result => result.exit_code == 0) and FakeRelay.mails().size == 3
+    check_marks_in_mailbox()
+  })
+}
+
+test "whatever fails, a mark is true of the request before it" with scenarios {
+  with_tool(() => {
+    expect push_patch(edited("a.c")).exit_code == 0
+    _ = simulate(() => push("--patch -", input: edited("a.c", "three")))
+    expect push("--patch -", input: edited("a.c")).exit_code == 0
+    check_marks_in_mailbox()
   })
 }
