@@ -48,13 +48,13 @@ pub fn Archive.open(folder: Path) -> Archive {
 pub data History { sent: List<Sent> = [], last_requests: Map<Reviewer, List<u8>> = Map() }
 
 // Adds the next message, if it's about this change.
-fn History.add(edit self, message: [u8], change_name: Str) {
+fn History.add(edit self, take message: List<u8>, change_name: Str) {
   // A request takes the place of its own reviewer's last one, and nothing else does.
   claim every reviewer: Reviewer {
-    if messages.recognize(message, change_name) returns some(found)
+    if messages.recognize(old message, change_name) returns some(found)
         and found.kind is :request
         and found.to == reviewer {
-      @last_requests.get(reviewer) == message
+      @last_requests.get(reviewer) == old message
     } else {
       @last_requests.get(reviewer) == (old @last_requests).get(reviewer)
     }
@@ -78,7 +78,7 @@ pub fn peek(folder: Path, change_name: Str) -> Snapshot {
   file = io.open(mbox_path(folder)) catch io.Error { reason: :missing, .. } {
     held = read_pending(folder) else return Snapshot { history: History {}, to_resend: none }
     var history = History {}
-    history.add(held.outgoing.text, change_name)
+    history.add(held.outgoing.text.bytes, change_name)
     return Snapshot { history, to_resend: if held.is_confirmed { none } else { held.outgoing } }
   }
 
@@ -108,7 +108,7 @@ fn read_history(file: io.File, pending: Pending?, change_name: Str) -> History {
     }
 
     if pending is some(held) and not has_buried_entry(file, held) {
-      history.add(held.outgoing.text, change_name)
+      history.add(held.outgoing.text.bytes, change_name)
     }
   } catch e {
     if e is io.Error(cause) { fail cause }
