@@ -1,9 +1,10 @@
 # Notes
 
 ## Open questions
-- **Should a damaged attachment in the archive stop a run?** If a `--patch` run has to compare with
-  one that can't be read, it's refused, as it is for other damaged messages. It could instead mark
-  those files `(new)`. A run without `--patch` gets past it.
+- **What should happen to a file that nobody but the author could review?** The author gets no request
+  (rule 12), and no file may slip through (rule 2). So it's reported as unowned, with the note
+  `(the author's own)`, and the run still exits with 0. It could instead have a report line of its own,
+  or go to the reviewers of an earlier pattern, though that would change rules 1, 2 or 13.
 
 ## Rules that must always hold
 1. My message lists exactly the changed files whose last matching pattern names me.
@@ -20,6 +21,8 @@
 9. My attachment is exactly the sections of the files listed for me, byte for byte.
 10. A file is marked unchanged only if my last request carried the same diff for it.
 11. A patch sends its files to the same reviewers as a list of those files would.
+12. My own run never writes me a new request.
+13. Leaving me out changes no other reviewer's message.
 
 ## Other rules
 - A released reviewer stays released, even if they own a changed file again. If it has no other owner,
@@ -27,7 +30,15 @@
 - A rerun with the same files mails every owner again.
 - A release needs no flag or confirmation.
 - Addresses are compared and mailed in lower case. They have to be ASCII, with no display name.
-- An author who owns a changed file is mailed like any other reviewer.
+- The author is the run's `--from` address, in lower case, so `me+ci@x.test` isn't `me@x.test`. No
+  request to them is sent, archived, reported or shown in a dry run.
+- Being left out isn't a release, and lasts for that run alone. In a colleague's run, the author's
+  thread goes on, and their marks compare with the last request that they were sent.
+- An author who has a thread and owns none of the files gets their release. A held message is sent
+  again even if it's a request to the author.
+- A file whose owners are just the author, or the author and released reviewers, is reported as
+  `unowned: a.c (the author's own)` or `unowned: a.c (the author's own; already released: bob@x.test)`.
+  An author who has been released is named as any released reviewer is.
 - A pattern that matches a folder covers all that's below it, so `docs/*` covers `docs/a/b`. Patterns
   are case-sensitive, `\ ` is a space in one, and `!` isn't allowed at the start.
 - `lib/` doesn't match a submodule named lib, since each given path is taken as a file. `lib` does.
@@ -84,6 +95,7 @@
   cut off or the disk breaks before that's recorded. If the run didn't finish archiving the message,
   and a mail program then rewrites the archive, it may be archived twice.
 - Runs that share an archive take turns. Other mail in the archive is kept and ignored, but a damaged
-  message stops the run if its `X-Review-Change` header still names the change. A damaged
-  attachment only stops a run that has to compare with it.
+  message stops the run if its `X-Review-Change` header still names the change.
+- A damaged attachment in the archive refuses a run that has to compare with it, and no other. So a run
+  without `--patch` gets past it, and so does one whose author it was sent to.
 - The archive's folder is trusted, and messages that are removed from it go unnoticed.
