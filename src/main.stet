@@ -11,7 +11,7 @@ import ./delivery { letter_line, send_letters, warn }
 import ./messages { Author, Change, ChangeName }
 import ./owners { Rule }
 import ./patch { Section }
-import ./planning { Letter, RoutedFile, has_no_repeats }
+import ./planning { Letter, UnownedFile, has_no_repeats }
 import ./relay { Login, Relay, Transfer }
 import ./shares { ByteLimit, Diff }
 
@@ -23,7 +23,7 @@ claim never uses delivery.send_letter except [send_letters]
 claim never uses send_letters except [send]
 
 // With no rules, a plan would release everyone.
-claim before planning.plan(rules, _, _) { not rules.is_empty() }
+claim before planning.plan(rules, _, _, _) { not rules.is_empty() }
 
 // Nothing but recovery cuts sent.mbox, and nothing but pending.json and its draft is replaced or
 // removed.
@@ -165,13 +165,18 @@ fn read_login() -> Login? {
   }
 }
 
-fn unowned_line(file: RoutedFile) -> Text {
+fn unowned_line(file: UnownedFile) -> Text {
+  var reasons = List<Text>()
+  if file.is_authors_own { reasons.push("the author's own") }
+  if not file.released.is_empty() {
+    reasons.push("already released: {file.released.map(owner => Text(owner)).join(", ")}")
+  }
+
   line = "unowned: {file.path.listed()}"
-  if file.owners.is_empty() { return line }
-  "{line} (already released: {file.owners.map(owner => Text(owner)).join(", ")})"
+  if reasons.is_empty() { line } else { "{line} ({reasons.join("; ")})" }
 }
 
-fn report_unowned(files: [RoutedFile]) {
+fn report_unowned(files: [UnownedFile]) {
   claim before Console.print(line) {
     files.get(Console.print.calls.size) is some(file) and line == unowned_line(file)
   }
@@ -275,7 +280,7 @@ fn preview(folder: Path, change: Change, rules: [Rule], paths: [FilePath], diff:
   proved require has_no_repeats(paths)
 
   snapshot = peek(folder, change.name) catch e { fail InvalidInput { message: "{e}" } }
-  plan = planning.plan(rules, paths, snapshot.history.sent)
+  plan = planning.plan(rules, paths, snapshot.history.sent, change.author.as_reviewer())
   letters = with_shares(plan.letters, diff, snapshot.history)
   report_unowned(plan.unowned)
   if snapshot.to_resend is some(outgoing) { Console.print("would resend: {outgoing.to}") }
@@ -298,16 +303,17 @@ fn send(
 
   // The plan is made from this change's messages in the archive. Its unowned files are reported,
   // and then its letters are sent.
+  spec author = change.author.as_reviewer()
   claim before send_letters(_, _, about, letters) {
     about == change
       and any Archive.history(_, name) returned history {
         name == change.name
           and with_shares(
-            planning.plan(rules, paths, history.sent).letters,
+            planning.plan(rules, paths, history.sent, author).letters,
             diff,
             history,
           ) returned letters
-          and report_unowned(planning.plan(rules, paths, history.sent).unowned) called
+          and report_unowned(planning.plan(rules, paths, history.sent, author).unowned) called
       }
   }
 
@@ -315,7 +321,7 @@ fn send(
 
   var archive = Archive.open(folder) catch e { fail InvalidInput { message: "{e}" } }
   history = archive.history(change.name) catch e { fail InvalidInput { message: "{e}" } }
-  plan = planning.plan(rules, paths, history.sent)
+  plan = planning.plan(rules, paths, history.sent, change.author.as_reviewer())
   letters = with_shares(plan.letters, diff, history)
   report_unowned(plan.unowned)
   send_letters(relay, edit archive, change, letters)

@@ -21,6 +21,9 @@ pub fn Author.address(self) -> smtp.Address {
   smtp.Address.parse(Text(self)) else panic("an Author is a valid address")
 }
 
+// Returns none for an address that no owners file could name, as it isn't valid in lower case.
+pub fn Author.as_reviewer(self) -> Reviewer? { Reviewer.parse(Text(self)) }
+
 pub data Change { name: ChangeName, author: Author }
 
 // A message with its envelope. `text` is the whole of it, with LF line endings, as an mbox file

@@ -24,10 +24,13 @@ pub data Letter {
   marks: List<Mark> = [],
 }
 
-pub data RoutedFile { path: FilePath, owners: List<Reviewer> }
+data RoutedFile { path: FilePath, owners: List<Reviewer> }
 
-// A file in `unowned` has no owners, or only ones who have been released.
-pub data Plan { letters: List<Letter>, unowned: List<RoutedFile> }
+// A file that nobody is asked to review. Each of its owners, if it has any, has been released or is
+// left out as the author.
+pub data UnownedFile { path: FilePath, released: List<Reviewer>, is_authors_own: Bool }
+
+pub data Plan { letters: List<Letter>, unowned: List<UnownedFile> }
 
 spec fn owns(rules: [Rule], reviewer: Reviewer, path: FilePath) -> Bool {
   owners_of(rules, Text(path)).has(reviewer)
@@ -48,7 +51,8 @@ spec fn refers_to_first(letter: Letter, history: [Sent]) -> Bool {
   }
 }
 
-pub fn plan(rules: [Rule], paths: [FilePath], history: [Sent]) -> Plan {
+// The author isn't asked to review, but may still be released. With none, nobody is left out.
+pub fn plan(rules: [Rule], paths: [FilePath], history: [Sent], author: Reviewer?) -> Plan {
   proved require has_no_repeats(paths)
 
   // A letter lists exactly the changed files that its reviewer owns.
@@ -68,19 +72,30 @@ pub fn plan(rules: [Rule], paths: [FilePath], history: [Sent]) -> Plan {
   claim every letter in result.letters { has_no_repeats(letter.files) }
   claim result.unowned.all_distinct(file => file.path)
 
-  // Only changed files are reported, each with just its own owners, who have all been released.
+  // Only changed files are reported, and only if every owner but the author has been released.
   claim every file in result.unowned {
-    paths.has(file.path)
-      and file.owners == owners_of(rules, Text(file.path))
-      and every owner in file.owners { was_released(history, owner) }
+    paths.has(file.path) and every owner in owners_of(rules, Text(file.path)) {
+      was_released(history, owner) or owner == author
+    }
   }
 
-  // Letters go to the owners and to those with a thread, apart from anyone who's been released.
+  // Each has just its own released owners, and is the author's own if they're its only other one.
+  claim every file in result.unowned {
+    file.released == owners_of(rules, Text(file.path)).filter(owner => was_released(history, owner))
+      and file.is_authors_own
+        == (author is some(me) and owns(rules, me, file.path) and not was_released(history, me))
+  }
+
+  // Letters go to the owners but the author, and to those who have a thread and own nothing, apart
+  // from anyone who's been released.
   claim every reviewer: Reviewer {
     (any letter in result.letters { letter.to == reviewer })
       == (not was_released(history, reviewer)
-        and ((any path in paths { owns(rules, reviewer, path) })
-          or (any sent in history { sent.to == reviewer })))
+        and if (any path in paths { owns(rules, reviewer, path) }) {
+          reviewer != author
+        } else {
+          any sent in history { sent.to == reviewer }
+        })
   }
 
   // Nobody gets two.
@@ -102,9 +117,16 @@ pub fn plan(rules: [Rule], paths: [FilePath], history: [Sent]) -> Plan {
 
   files = paths.map(path => RoutedFile { path, owners: owners_of(rules, Text(path)) })
   reviewers = active_reviewers(files, history)
+  letters = reviewers.map(reviewer => letter_for(reviewer, files, history))
+  unowned =
+    files.filter(file => not file.owners.any(owner => owner != author and reviewers.has(owner)))
   Plan {
-    letters: reviewers.map(reviewer => letter_for(reviewer, files, history)),
-    unowned: files.filter(file => not file.owners.any(owner => reviewers.has(owner))),
+    letters: letters.filter(letter => letter.to != author or letter.kind is :release),
+    unowned: unowned.map(file => UnownedFile {
+      path: file.path,
+      released: file.owners.filter(owner => not reviewers.has(owner)),
+      is_authors_own: file.owners.any(owner => owner == author and reviewers.has(owner)),
+    }),
   }
 }
 

@@ -9,14 +9,15 @@ fn sent(name: Str, kind: Kind, id: Str) -> Sent {
 }
 
 // Returns a line for each letter, and then one for each unowned file.
-fn outline(names: [Str], history: [Sent] = []) -> List<Text> {
-  planned = plan(owners.parse(owners_text), names.map(name => FilePath.parse(name)), history)
+fn outline(names: [Str], history: [Sent] = [], author: Str = "me") -> List<Text> {
+  paths = names.map(name => FilePath.parse(name))
+  planned = plan(owners.parse(owners_text), paths, history, Reviewer.parse("{author}@x.test"))
   letters = planned.letters.map(letter => {
     "{letter.kind} {letter.to} [{letter.files.map(path => Text(path)).join(", ")}] {letter.first_id else "new"}"
   })
 
   letters + planned.unowned.map(
-    file => "unowned {file.path} [{file.owners.map(owner => Text(owner)).join(", ")}]"
+    file => "unowned {file.path} [{file.released.map(owner => Text(owner)).join(", ")}]"
   )
 }
 

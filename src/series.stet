@@ -7,6 +7,7 @@ import ./planning { Plan, Sent, has_no_repeats, was_released }
 pub data Run {
   rules: List<Rule>,
   paths: List<FilePath>,
+  author: Reviewer?,
   history: List<Sent>,
   plan: Plan,
   sent: List<Sent>,
@@ -25,13 +26,14 @@ spec fn is_complete(run: Run) -> Bool {
   }
 }
 
-// The owners file and the files may change in any way between runs. Each run has to find just the
-// messages that the earlier ones sent, which is the archive's job, and is only tested.
+// The owners file, the files and the author may change in any way between runs. Each run has to
+// find just the messages that the earlier ones sent, which is the archive's job, and is only
+// tested.
 spec fn is_series(runs: [Run]) -> Bool {
   every at, run in runs {
     has_no_repeats(run.paths)
-      and planning.plan(run.rules, run.paths, run.history) returns _
-      and run.plan == planning.plan(run.rules, run.paths, run.history)
+      and planning.plan(run.rules, run.paths, run.history, run.author) returns _
+      and run.plan == planning.plan(run.rules, run.paths, run.history, run.author)
       and follows_plan(run)
       and run.history == mail_of(runs[..at])
   }
@@ -78,13 +80,15 @@ pub proof fn a_dropped_reviewer_is_released_once(runs: [Run], at: Size, reviewer
   nothing_follows_a_release(runs)
 }
 
-// A reviewer who owns a file in every run is never released, and each run plans a request for them.
+// A reviewer who owns a file in every run is never released, and each run but their own plans a
+// request for them.
 pub proof fn an_owner_is_never_silenced(runs: [Run], reviewer: Reviewer) {
   require is_series(runs), every run in runs { owns_any(run, reviewer) }
 
   claim release_count(mail_of(runs), reviewer) == 0
   claim every run in runs {
-    any letter in run.plan.letters { letter.to == reviewer and letter.kind is :request }
+    (any letter in run.plan.letters { letter.to == reviewer and letter.kind is :request })
+      == (run.author != reviewer)
   }
 
   prove every run in runs { not was_released(run.sent, reviewer) }
