@@ -106,13 +106,20 @@ fn text_of(sections: [Section]) -> Text { sections.map(section => section.text()
 
 type Given = list(List<File>) | patch(List<Section>) | limited_patch(List<Section>, u8)
 
-// `by_default` goes on a first line for `*`, so that most files have an owner to lose.
+// `by_default` goes on a first line for `*`, so that most files have an owner to lose. `author`
+// is none for someone who's in no owners file.
 data Push {
   topic: Topic,
+  author: Person?,
   by_default: List<Person>,
   lines: List<OwnersLine>,
   given: Given,
   troubles: Troubles,
+}
+
+// An author spells their address in another case than the owners file does.
+fn Push.sender(self) -> Text {
+  if @author is some(person) { person.address().upper_ascii() } else { "me@x.test" }
 }
 
 fn Push.files(self) -> List<File> {
@@ -151,6 +158,7 @@ fn is_unconfirmed(answer: Answer) -> Bool { answer is :lose_message | :hang_up |
 // `share` is set for a request in a run with a patch, and `earlier` is what the last one carried.
 data Owed {
   topic: Topic,
+  sender: Text,
   to: Person,
   files: List<File>,
   is_first: Bool,
@@ -201,8 +209,9 @@ fn Model.owed(self, step: Push) -> List<Owed> {
     files = Set.of(step.files()).keys().filter(file => step.owners(file).has(to))
     is_first = not @asked.has((step.topic, to))
     if @released.has((step.topic, to)) or (is_first and files.is_empty()) { return none }
+    if to == step.author and not files.is_empty() { return none }
     earlier = @last_attached.get((step.topic, to)) else []
-    var owed = Owed { topic: step.topic, to, files, is_first, earlier }
+    var owed = Owed { topic: step.topic, sender: step.sender(), to, files, is_first, earlier }
     if not files.is_empty() and step.given is :patch(sections) | :limited_patch(sections, _) {
       share = sections_of(sections, files)
       owed.is_too_large = step.given is :limited_patch(_, limit) and text_of(share).size > limit
@@ -216,9 +225,17 @@ fn Model.owed(self, step: Push) -> List<Owed> {
 fn Model.unowned_lines(self, step: Push) -> List<Text> {
   Set.of(step.files()).keys().filter_map(file => {
     people = step.owners(file)
-    if not people.all(person => @released.has((step.topic, person))) { return none }
-    names = people.map(person => person.address()).join(", ")
-    "unowned: {path_of(file)}{if people.is_empty() { "" } else { " (already released: {names})" }}"
+    gone = people.filter(person => @released.has((step.topic, person)))
+    if not people.all(person => gone.has(person) or person == step.author) { return none }
+    names = gone.map(person => person.address()).join(", ")
+    note = match (gone.size < people.size, gone.is_empty()) {
+      (false, true) => ""
+      (false, false) => " (already released: {names})"
+      (true, true) => " (the author's own)"
+      (true, false) => " (the author's own; already released: {names})"
+    }
+
+    "unowned: {path_of(file)}{note}"
   })
 }
 
@@ -227,7 +244,7 @@ fn Model.check_try(edit self, owed: Owed, answer: Answer, edit mails: List<Mail>
   if not answer.is_delivered { return }
   at = mails.find_where(mail => mail.to == owed.to.address()) else panic("no mail for {owed.to}")
   mail = mails.remove(at)
-  expect mail.sender == "me@x.test" and mail.field("To") == mail.to
+  expect mail.sender == owed.sender and mail.field("To") == mail.to
   expect mail.field("Subject") == "{if owed.is_first { "" } else { "Re: " }}[review] {owed.topic}"
   expect mail.body().lines()[if owed.is_too_large { 4 } else { 2 }..].map(line => Text(line))
     == owed.file_lines()
@@ -252,10 +269,8 @@ fn run_push(step: Push, options: Str = "") -> (CommandResult, List<Mail>) {
     :limited_patch(sections, limit) => ("--patch - --max-patch {limit}", text_of(sections))
   }
 
-  result = run_command(
-    "{step.topic} --from me@x.test --relay localhost:{relay_port} --allow-empty {source} {options}",
-    input: input,
-  )
+  envelope = "--from {step.sender()} --relay localhost:{relay_port}"
+  result = run_command("{step.topic} {envelope} --allow-empty {source} {options}", input: input)
 
   (result, copy FakeRelay.mails()[earlier_count..])
 }
@@ -272,6 +287,13 @@ fn Model.check_dry_run(self, step: Push) {
   parts = result.stdout.split_text("would send ").map(part => Text(part))
   expect result.exit_code == 0 and arrived.is_empty()
   expect parts[0] == opening and parts[1..].sorted() == messages.sorted()
+
+  // The messages are in the same order as in an outsider's run.
+  author = step.author else return
+  (by_outsider, _) = run_push(Push { ..step, author: none }, "--dry-run")
+  all_parts = by_outsider.stdout.split_text("would send ").map(part => Text(part))
+  expect parts[1..]
+    == all_parts[1..].filter(part => not part.starts_with("request: {author.address()}"))
 }
 
 fn Model.check_push(edit self, step: Push) {
@@ -331,7 +353,14 @@ fn check_series(steps: [Push]) {
 
     // Once the relay works and the changes are emptied, everyone who was asked is released.
     for topic in Topic.all {
-      model.check_push(Push { topic, by_default: [], lines: [], given: :list([]), troubles: [] })
+      model.check_push(Push {
+        topic,
+        author: none,
+        by_default: [],
+        lines: [],
+        given: :list([]),
+        troubles: [],
+      })
     }
 
     expect model.released == model.asked and model.held is none
@@ -350,11 +379,11 @@ test "any series of lists sends what the model says" (steps: List<(Push, List<Fi
 
 test "any series of patches to one change is marked as the model says" (
   lines: List<OwnersLine>,
-  steps: List<(List<Section>, Troubles)>,
+  steps: List<(Person?, List<Section>, Troubles)>,
 ) with scenarios {
-  check_series(steps.map(((sections, troubles)) => {
+  check_series(steps.map(((author, sections, troubles)) => {
     given = Given.patch(sections + [Section { spot: :top, edit_made: :rewrite }])
-    Push { topic: :fix, by_default: [:ann, :bob], lines, given, troubles }
+    Push { topic: :fix, author, by_default: [:ann, :bob], lines, given, troubles }
   }))
 }
 
