@@ -272,6 +272,13 @@ fn with_shares(letters: [Letter], diff: Diff?, history: History) -> List<Letter>
     }
   }
 
+  // Nobody gets a kind of letter that wasn't planned for them.
+  claim if succeeds {
+    every shared in result {
+      any letter in letters { letter.to == shared.to and letter.kind == shared.kind }
+    }
+  }
+
   given = diff else return copy letters
   letters.map(letter => shares.attach(letter, given, earlier_sections(letter, history)))
 }
@@ -315,6 +322,13 @@ fn send(
           ) returned letters
           and report_unowned(planning.plan(rules, paths, history.sent, author).unowned) called
       }
+  }
+
+  // None of them asks the author to review their own change.
+  claim before send_letters(_, _, _, letters) {
+    every letter in letters {
+      letter.kind is :release or Text(letter.to) != Text(change.author).lower_ascii()
+    }
   }
 
   claim if succeeds { result == send_letters returned true }

@@ -22,7 +22,13 @@ pub fn Author.address(self) -> smtp.Address {
 }
 
 // Returns none for an address that no owners file could name, as it isn't valid in lower case.
-pub fn Author.as_reviewer(self) -> Reviewer? { Reviewer.parse(Text(self)) }
+pub fn Author.as_reviewer(self) -> Reviewer? {
+  claim every reviewer: Reviewer {
+    (result == reviewer) == (Text(reviewer) == Text(self).lower_ascii())
+  }
+
+  Reviewer.parse(Text(self))
+}
 
 pub data Change { name: ChangeName, author: Author }
 

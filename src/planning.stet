@@ -98,6 +98,9 @@ pub fn plan(rules: [Rule], paths: [FilePath], history: [Sent], author: Reviewer?
         })
   }
 
+  // The author is never asked to review.
+  claim every letter in result.letters { letter.to != author or letter.kind is :release }
+
   // Nobody gets two.
   claim every i in 0..result.letters.size {
     every j in 0..i { result.letters[i].to != result.letters[j].to }
@@ -105,6 +108,9 @@ pub fn plan(rules: [Rule], paths: [FilePath], history: [Sent], author: Reviewer?
 
   // A letter is a release just when its reviewer has no files left.
   claim every letter in result.letters { (letter.kind is :release) == letter.files.is_empty() }
+  claim every letter in result.letters {
+    (letter.kind is :request) == any path in paths { owns(rules, letter.to, path) }
+  }
 
   // A letter refers to the first message that its reviewer was sent, if there was one.
   claim every letter in result.letters { refers_to_first(letter, history) }
@@ -128,6 +134,21 @@ pub fn plan(rules: [Rule], paths: [FilePath], history: [Sent], author: Reviewer?
       is_authors_own: file.owners.any(owner => owner == author and reviewers.has(owner)),
     }),
   }
+}
+
+// Apart from the author's request, the letters are the same as if nobody were left out, and in the
+// same order.
+pub proof fn only_the_authors_request_is_left_out(
+  rules: [Rule],
+  paths: [FilePath],
+  history: [Sent],
+  author: Reviewer?,
+) {
+  require has_no_repeats(paths)
+
+  claim plan(rules, paths, history, author).letters
+    == plan(rules, paths, history, none).letters
+      .filter(letter => not (letter.to == author and letter.kind is :request))
 }
 
 // Returns everyone who owns one of the files or has a thread, and hasn't been released.

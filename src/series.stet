@@ -76,6 +76,12 @@ pub proof fn a_dropped_reviewer_is_released_once(runs: [Run], at: Size, reviewer
 
   spec run = runs[at]
   mail_around(runs, at)
+  prove was_released(run.history, reviewer)
+    or any letter in run.plan.letters { letter.to == reviewer }
+  prove every letter in run.plan.letters {
+    if letter.to == reviewer { letter.kind is :release }
+  }
+
   prove was_released(run.history, reviewer) or was_released(run.sent, reviewer)
   nothing_follows_a_release(runs)
 }
