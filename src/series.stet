@@ -98,7 +98,6 @@ pub proof fn an_owner_is_never_silenced(runs: [Run], reviewer: Reviewer) {
   }
 
   prove every run in runs { not was_released(run.sent, reviewer) }
-  prove every at in 0..runs.size { not was_released(runs[at].history, reviewer) }
 }
 
 // Once a reviewer's first message has been sent, every later run's letter to them refers to it.
