@@ -7,8 +7,10 @@ from harness import Relay, listed_files
 
 FILES, FOLDERS, REVIEWERS, OLD_MESSAGES = 100_000, 500, 50, 100_000
 
+# The author owns every file too, and gets no mail.
 relay = Relay()
-Path("OWNERS").write_text("".join(f"/src/d{n}/ r{n % REVIEWERS}@x.test\n" for n in range(FOLDERS)))
+rules = [f"/src/d{n}/ me@x.test r{n % REVIEWERS}@x.test\n" for n in range(FOLDERS)]
+Path("OWNERS").write_text("".join(rules))
 paths = [f"src/d{n % FOLDERS}/file{n}.c" for n in range(FILES)]
 
 relay.push("old", *paths[:1])

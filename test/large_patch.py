@@ -13,8 +13,10 @@ def section(path, word, line_count):
     return (header + f"+{word} line of code\n" * line_count).encode()
 
 
+# The author owns all but one of the files too, and gets no mail.
 relay = Relay()
-Path("OWNERS").write_text("* big@x.test\n" + "".join(f"/d{n}/ r{n}@x.test\n" for n in range(REVIEWERS)))
+rules = [f"/d{n}/ me@x.test r{n}@x.test\n" for n in range(REVIEWERS)]
+Path("OWNERS").write_text("* big@x.test\n" + "".join(rules))
 paths = [f"d{n % REVIEWERS}/file{n}.c" for n in range(FILES)]
 sections = [section(path, "one", 20) for path in paths]
 
