@@ -38,13 +38,20 @@ sections of its reviewer's files attached, as `review.patch`. A follow-up marks 
       src/login.c (unchanged)
       src/login.h (changed)
 
-If the last request had no attachment, every file is new.
+If the last request had no attachment, every file is new. If that attachment has been damaged in the
+archive, the run is refused, and a run without `--patch` gets past it.
+
+**You aren't asked to review your own change.** The author, which is the run's `--from` address in
+lower case, gets no request, even if they own a changed file. That isn't a release: when a colleague
+runs the tool for the same change, you're a reviewer like any other. If you have a thread and no longer
+own any of the files, you still get your release. A file of yours that nobody else is asked about is
+reported as `unowned: src/login.c (the author's own)`.
 
 **A release is final** for that change, so if you're unsure of the list, try `--dry-run` first.
 
 | Option | |
 |-|-|
-| `--from ADDRESS` | Your address. It's required. |
+| `--from ADDRESS` | Your address, which gets no request. It's required. |
 | `--files-from LIST` | Reads more files, one on each line. `-` is standard input. It may be repeated. |
 | `--patch FILE` | Reads what `git diff` prints, with or without `--binary`. `-` is standard input. It can't go with files, a list or a second patch. |
 | `--max-patch BYTES` | The most that one attachment may hold, before encoding. The default is 1000000. A larger share is left out, and its request says so. |
@@ -81,13 +88,17 @@ it as `would resend: bob@example.com`.
 
 ## What's proved, and what's tested
 
-**A run's plan** (src/planning.stet). Given the parsed owners file, the files and the change's earlier
-messages, it's proved that:
+**A run's plan** (src/planning.stet). Given the parsed owners file, the files, the author and the
+change's earlier messages, it's proved that:
 - A reviewer's message has exactly the changed files whose last matching pattern names them, each once.
 - Every changed file is either in some message or counted as unowned, and never both. Only changed
-  files are counted as unowned, each once, and with just their own owners, who have all been released.
-- Each owner who hasn't been released gets one request. Each other reviewer who has a thread, and
-  hasn't been released, gets one release notice. Nobody else gets anything.
+  files are counted as unowned, each once, and only if every owner but the author has been released.
+  Each has just its own released owners, and is the author's own just when they're an unreleased owner.
+- Each owner who hasn't been released, apart from the author, gets one request. Each reviewer who owns
+  nothing, has a thread and hasn't been released gets one release notice, even the author. Nobody else
+  gets anything.
+- Apart from the author's request, the messages are the same as if nobody were left out, and in the same
+  order.
 - Each message refers to the first one that its reviewer was sent, if there was one.
 
 It's also proved that no run plans from an owners file with no patterns. Reading the command line, the
@@ -107,11 +118,12 @@ patterns and names are refused, and that a name means the same as an argument an
 Where a section ends, which files it names, their order, and which patches are refused are only tested.
 So are finding the last request in the archive, and reading its attachment back.
 
-**Any series of runs** (src/series.stet), however the owners and files change, and even if runs send
-only part of their plans. It's proved that:
+**Any series of runs** (src/series.stet), however the owners, files and author change, and even if runs
+send only part of their plans. It's proved that:
 - Nothing follows a reviewer's release notice. Once a run in which a mailed reviewer owns nothing has
   sent its whole plan, they've had exactly one.
-- A reviewer who owns a file in every run is never released, and each run plans a request for them.
+- A reviewer who owns a file in every run is never released, and each run but their own plans a request
+  for them.
 - Every later message to a reviewer refers to the same first one.
 
 This assumes that each run finds just the messages that the earlier ones sent. Finding them in the
@@ -120,6 +132,7 @@ archive is only tested. An unconfirmed message and its repeats count as one mess
 **Sending** (src/main.stet, delivery.stet, messages.stet and relay.stet). It's proved that:
 - A run plans from all the files that it read, and reports the unowned ones before it sends. It sends
   only its plan's messages, each at most once, and the one that an earlier run left held.
+- No message that a run writes is a request to its `--from` address in lower case. A held one may be.
 - Unless the run is killed or panics, each planned message is reported as sent or as failed. It's only
   reported as sent once it's been confirmed and archived. One refusal doesn't stop the others.
 - Apart from `--help` and a dry run, exit code 0 means that every message was confirmed and archived,
@@ -154,9 +167,9 @@ they say. Those take back their own bytes if a write or a sync fails. It's only 
 reads back as its message, that runs take turns, and that a kill, a power cut or a failing disk loses
 nothing.
 
-**The tests** compare series of runs with a model, on generated paths, patterns and patches, and with
-a relay that refuses, loses and garbles. They run two at once, edit the archive during a run, and
-simulate kills, power cuts and full or failing disks. Scripts try the built tool with 100,000 files,
+**The tests** compare series of runs with a model, on generated paths, patterns, patches and authors,
+and with a relay that refuses, loses and garbles. They run two at once, edit the archive during a run,
+and simulate kills, power cuts and full or failing disks. Scripts try the built tool with 100,000 files,
 as a list and as a patch, with STARTTLS and a login, with TLS from the start, and against git's
 reading of the patterns and its own diffs. The last three are skipped on a machine where they can't
 listen on port 465, or that has no git.
