@@ -91,9 +91,9 @@ it as `would resend: bob@example.com`.
 **A run's plan** (src/planning.stet). Given the parsed owners file, the files, the author and the
 change's earlier messages, it's proved that:
 - A reviewer's message has exactly the changed files whose last matching pattern names them, each once.
-- Every changed file is either in some message or counted as unowned, and never both. Only changed
-  files are counted as unowned, each once, and only if every owner but the author has been released.
-  Each has just its own released owners, and is the author's own just when they're an unreleased owner.
+- Every changed file is either in some message or counted as unowned, and never both.
+- Only changed files are counted as unowned, each once, and only if every owner but the author has been
+  released. The plan says correctly who was released, and whether the file is the author's own.
 - Each owner who hasn't been released, apart from the author, gets one request. Each reviewer who owns
   nothing, has a thread and hasn't been released gets one release notice, even the author. Nobody else
   gets anything.
@@ -120,21 +120,26 @@ So are finding the last request in the archive, and reading its attachment back.
 
 **Any series of runs** (src/series.stet), however the owners, files and author change, and even if runs
 send only part of their plans. It's proved that:
-- Nothing follows a reviewer's release notice. Once a run in which a mailed reviewer owns nothing has
-  sent its whole plan, they've had exactly one.
+- Nothing follows a reviewer's release notice.
+- If a reviewer has a thread and owns none of a run's files, and that run sends its whole plan, they've
+  had exactly one release notice.
 - A reviewer who owns a file in every run is never released, and each run but their own plans a request
   for them.
 - Every later message to a reviewer refers to the same first one.
 
-This assumes that each run finds just the messages that the earlier ones sent. Finding them in the
-archive is only tested. An unconfirmed message and its repeats count as one message.
+This assumes that each run finds just the messages that the earlier ones sent, so every run, even a
+colleague's, has to use the same archive. Finding them there is only tested. An unconfirmed message and
+its repeats count as one message.
 
 **Sending** (src/main.stet, delivery.stet, messages.stet and relay.stet). It's proved that:
 - A run plans from all the files that it read, and reports the unowned ones before it sends. It sends
-  only its plan's messages, each at most once, and the one that an earlier run left held.
+  only its plan's messages, each at most once, and any message that an earlier run left held in
+  `pending.json`.
 - No message that a run writes is a request to its `--from` address in lower case. A held one may be.
 - Unless the run is killed or panics, each planned message is reported as sent or as failed. It's only
-  reported as sent once it's been confirmed and archived. One refusal doesn't stop the others.
+  reported as sent once it's been confirmed and archived.
+- If the relay refuses a planned message, the others are still tried. If a held message can't be sent
+  again, none of them is.
 - Apart from `--help` and a dry run, exit code 0 means that every message was confirmed and archived,
   and 2 means that none was handed to the relay.
 - Nothing is reported, sent or written until the owners file, the files or the patch, and the login's
@@ -153,19 +158,22 @@ an unclear answer. That the client's last step was a confirmation is checked on 
 tested that a run gets its mail through when the relay and the disk work.
 
 **The archive** (src/archive.stet). It's proved that:
-- No message is handed to the relay until it's saved in `pending.json`. It stays there until it's been
-  refused, or its entry is in `sent.mbox` and synced.
+- No message is handed to the relay until it's saved in `pending.json`. It stays there until the relay
+  has refused or confirmed it. That a confirmed one stays until it's safely in `sent.mbox`, even if the
+  disk fails, is only tested.
 - When the relay confirms a message, the run tries both to note that in `pending.json` and to archive
-  it. Recovery never sends a message that's noted as confirmed.
+  it.
+- Recovery, in which the next run finishes with a held message, never sends one that's noted as
+  confirmed.
 - The tool only adds to `sent.mbox`, apart from the cut that recovery makes. That cut takes only the
   held message's own entry, or what a crash left of it, and only once the message is saved as confirmed.
 - When recovery succeeds, every byte that the file had is still in its place, apart from zeros in that
   entry.
 
 These assume that no other program changes the file during the run, and that std's file calls do as
-they say. Those take back their own bytes if a write or a sync fails. It's only tested that an entry
-reads back as its message, that runs take turns, and that a kill, a power cut or a failing disk loses
-nothing.
+they say. Those take back their own bytes if a write or a sync fails. It's only tested that the next run
+reads back what's in `sent.mbox` and `pending.json`, that runs take turns, and that a kill, a power cut
+or a failing disk loses nothing.
 
 **The tests** compare series of runs with a model, on generated paths, patterns, patches and authors,
 and with a relay that refuses, loses and garbles. They run two at once, edit the archive during a run,
