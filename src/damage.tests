@@ -6,6 +6,7 @@ import ./main
 with FakeRelay = Mailroom.new()
 
 const archive_file = ".review-mail/sent.mbox"
+const pending_file = ".review-mail/pending.json"
 
 const patch_text = """
   diff --git a/a.c b/a.c
@@ -113,6 +114,166 @@ test "another change's damage doesn't stop a run, and nor does a line that's quo
     write_file(archive_file, damaged + bob_request.replace("a.c", "X-Review-Change: fi") + reply)
     expect push("fi a.c --dry-run") == CommandResult {
       stdout: "would send request: ann@x.test (1 file)\n  a.c\nwould send release: bob@x.test\n",
+    }
+  })
+}
+
+// Names that a header writes plainly, folds over several lines, and encodes.
+fn each_change() -> Text {
+  each("fix", "word ".repeat(40) + "end", "café ".repeat(20) + "end")
+}
+
+fn archive_lines() -> List<Text> {
+  (read_file(archive_file) else "").lines().map(line => Text(line))
+}
+
+fn write_lines(lines: [Text], ending: Str = "\n") {
+  write_file(archive_file, lines.map(line => "{line}{ending}").join(""))
+}
+
+// What can happen to one line.
+type Slip = empty_line_above | space_line_above | quoted | indented | removed | cut_short
+
+fn Slip.applied(self, lines: [Text], at: Size) -> List<Text> {
+  line = lines[at]
+  replacement: List<Text> = match self {
+    :empty_line_above => ["", line]
+    :space_line_above => [" ", line]
+    :quoted => [">{line}"]
+    :indented => [" {line}"]
+    :removed => []
+    :cut_short => [line.first_bytes(4)]
+  }
+
+  lines[..at] + replacement + lines[at + 1..]
+}
+
+// Either a damaged archive gives the same plan as a sound one, or the run is refused at the damaged
+// message's X-Review-Change line. A change that has no message in it still runs.
+test "no damaged separator or empty line changes what a run does, unless it's refused"
+    with scenarios {
+  (change, ending) = (each_change(), each("\n", "\r\n"))
+  with_tool(() => {
+    for arguments in ["'{change}' --patch fix.diff", "tidy --patch fix.diff"] {
+      expect push(arguments).exit_code == 0
+    }
+
+    expect push("'{change}' --allow-empty").stdout == "release: ann@x.test\n"
+    (rerun, other) = ("-n '{change}' --patch fix.diff", "-n tidy --patch fix.diff")
+    (planned, other_planned, sound) = (push(rerun), push(other), archive_lines())
+    starts = List.filled_by(sound.size, at => at).filter(at => sound[at].starts_with("From "))
+    for start in [starts[0], starts[2]] {
+      header_size = sound[start..].find("") else panic("a header ends")
+      for at in start..start + header_size {
+        slips: [Slip] = if at == start { Slip.all } else { [:empty_line_above, :space_line_above] }
+        for slip in slips {
+          damaged = slip.applied(sound, at)
+          write_lines(damaged, ending)
+          below = damaged[start..].find_where(line => line.starts_with("X-Review-Change:"))
+            else panic("no slip removes that line")
+          result = push(rerun)
+          expect (at, slip, result) == (at, slip, planned)
+            or is_refused_at(result, start + below + 1)
+          expect push(other) == other_planned
+        }
+      }
+    }
+  })
+}
+
+test "a header is refused if it loses a field that it needs, or its addresses differ"
+    with scenarios {
+  (field, replacement) = each(
+    ("To:", "X-Lost:"),
+    ("Message-ID:", "X-Lost:"),
+    ("X-Review-Reviewer:", "X-Lost:"),
+    ("X-Review-Reviewer:", "X-Review-Reviewer"),
+    ("X-Review-Kind:", "X-Lost:"),
+    ("Content-Type:", "X-Lost:"),
+    ("To: ann", "To: anm"),
+    ("To: ann", "To: bob@x.test, ann"),
+    ("Reviewer: ann", "Reviewer: anm"),
+  )
+
+  blank_lines = each(0, 2)
+  with_tool(() => {
+    damaged = ann_request + ann_release.replace(field, replacement)
+    write_file(archive_file, "\n".repeat(blank_lines) + damaged)
+    expect is_refused_at(push("fix a.c"), 24 + blank_lines) and push("tidy a.c").exit_code == 0
+  })
+}
+
+test "another spelling of the reviewer's address is the same address" with scenarios {
+  to = each("ANN@X.test", "Ann Lee <ann@x.test>", "ann@x.test (Ann)")
+  with_tool(() => {
+    write_file(archive_file, ann_request + ann_release.replace("To: ann@x.test", "To: {to}"))
+    expect push("fix a.c").stdout == "unowned: a.c (already released: ann@x.test)\n"
+  })
+}
+
+test "a line that names the change is refused in a bounce, or in a header that has run into another"
+    with scenarios {
+  bounce = "From MAILER-DAEMON Thu Jan  7 13:00:00 2027\nSubject: Undelivered\n"
+  (before, line_number) = each(
+    (bounce + "\nNo such user.\n\n", 11),
+    (bounce + "Content-Type: message/rfc822\n\n", 10),
+    (Text(ann_request.cut_text("\n\n").0) + "\n", 18),
+    (Text(ann_request.cut_text("\n\n").0).replace("fix", "old") + "\n", 18),
+  )
+
+  with_tool(() => {
+    write_file(archive_file, before + (ann_release.cut('\n').1 else ""))
+    expect is_refused_at(push("fix a.c"), line_number) and push("tidy a.c").exit_code == 0
+  })
+}
+
+test "a line that ends in = only hides the next if the tool could have wrapped it" with scenarios {
+  reply =
+    "From ann@x.test Thu Jan  7 13:00:00 2027\nContent-Transfer-Encoding: quoted-printable\n\n"
+  (before, line_number) = each((ann_request, 19), (reply, 5))
+  with_tool(() => {
+    write_file(archive_file, before + "====\nX-Review-Change: fix\n")
+    expect is_refused_at(push("fix a.c"), line_number)
+  })
+}
+
+// A long line of text is wrapped, so any part of a name can come to begin a line.
+test "nothing that the tool writes is damage, wherever a name is wrapped" with scenarios {
+  with_tool(() => {
+    names = List.filled_by(160, size => "é{"a".repeat(size)}X-Review-Change: fix")
+    files = names.map(name => "'{name}'").join(" ")
+    write_file("fix.diff", names.map(name => patch_text.replace("a.c", name)).join(""))
+    for change in ["fix", "tidy", "X-Review-Change: fix"] {
+      expect push("'{change}' {each(files, "--patch fix.diff")}").exit_code == 0
+    }
+
+    expect archive_lines().count(line => line == "X-Review-Change: fix") > 3
+    write_lines(archive_lines(), each("\n", "\r\n"))
+    expect push("fix --allow-empty") == CommandResult { stdout: "release: ann@x.test\n" }
+  })
+}
+
+// Recovery can't cut off an entry that a mail program has written after, so that part stays.
+test "no part of an entry that a cut-off run leaves is damage, even with other mail after it"
+    with scenarios {
+  after = each("", "\n\nFrom ann@x.test Thu Jan  7 13:00:00 2027\n\nFine\n\n")
+  with_tool(() => {
+    expect push("fix a.c").exit_code == 0
+    before = read_file(archive_file) else panic("it has been archived")
+    FakeRelay.set_answer("ann@x.test", :hang_up)
+    expect push("fix --allow-empty").exit_code == 1
+    held = read_file(pending_file) else panic("a message is held")
+    FakeRelay.set_answer("ann@x.test", :accept)
+    expect push("fix --allow-empty").stdout == "resent: ann@x.test\n"
+    whole = read_file(archive_file) else panic("it has been archived")
+
+    // The second run finds no held message. The third is for a change that a cut name spells.
+    released = CommandResult { stdout: "unowned: a.c (already released: ann@x.test)\n" }
+    for size in before.size..=whole.size {
+      write_file(archive_file, whole[..size] + after)
+      write_file(pending_file, held.replace("false", "true"))
+      for _ in 0..2 { expect (size, push("fix a.c")) == (size, released) }
+      expect push("-n fi a.c").stdout.starts_with("would send request: ann@x.test (1 file)\n")
     }
   })
 }
