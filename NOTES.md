@@ -23,6 +23,7 @@
 11. A patch sends its files to the same reviewers as a list of those files would.
 12. My own run never writes me a new request.
 13. Leaving me out changes no other reviewer's message.
+14. A damaged separator, or an empty line in a header, never gets a released reviewer asked again.
 
 ## Other rules
 - A released reviewer stays released, even if they own a changed file again. If it has no other owner,
@@ -94,8 +95,19 @@
 - A message that the relay has confirmed isn't sent again, even if the disk is full, unless the run is
   cut off or the disk breaks before that's recorded. If the run didn't finish archiving the message,
   and a mail program then rewrites the archive, it may be archived twice.
-- Runs that share an archive take turns. Other mail in the archive is kept and ignored, but a damaged
-  message stops the run if its `X-Review-Change` header still names the change.
-- A damaged attachment in the archive refuses a run that has to compare with it, and no other. So a run
-  without `--patch` gets past it, and so does one whose author it was sent to.
-- The archive's folder is trusted, and messages that are removed from it go unnoticed.
+- Runs that share an archive take turns. Other mail in the archive is kept and ignored.
+- A run is refused if a line of `sent.mbox` begins `X-Review-Change:`, in either case, and names its
+  change, and any of these is true. The refusal names the file and that line. Other changes still run.
+  - The line is outside any message's header, even in a bounce, or above the first separator.
+  - Its header has no `Content-Type`, or no valid `Message-ID`, `X-Review-Reviewer` or `X-Review-Kind`.
+  - Its header's `To` isn't just the address in `X-Review-Reviewer`. Case and a display name don't count.
+  - Its header has an earlier `X-Review-Change`, as when two headers have run together.
+- Nothing that the tool writes or a cut-off run leaves is damage. That includes a name that's wrapped
+  onto such a line, and the start of a header whose message is still held or is archived further on.
+- Text above the first separator stops every change if it has no `X-Review-Change:` line, since the
+  file may not be an archive at all.
+- An attachment in the archive that can't be read as a patch refuses a run that has to compare with it,
+  and no other. So a run without `--patch` gets past it, and so does one whose author it was sent to.
+- The archive's folder is trusted. Damage that leaves a message well formed can't be told, such as one
+  changed letter in an attachment, which can give a wrong mark in spite of rule 10. Nor can a message
+  that's been removed, or whose `X-Review-Change` line no longer names its change.

@@ -38,8 +38,8 @@ sections of its reviewer's files attached, as `review.patch`. A follow-up marks 
       src/login.c (unchanged)
       src/login.h (changed)
 
-If the last request had no attachment, every file is new. If that attachment has been damaged in the
-archive, the run is refused, and a run without `--patch` gets past it.
+If the last request had no attachment, every file is new. If the archive's copy of that attachment can't
+be read as a patch, the run is refused, and a run without `--patch` gets past it.
 
 **You aren't asked to review your own change.** The author, which is the run's `--from` address in
 lower case, gets no request, even if they own a changed file. That isn't a release: when a colleague
@@ -73,6 +73,11 @@ If a run is cut off as the relay is taking a message, nobody can tell whether it
 reviewer may get two copies of one message, though many mailboxes show only one. A dry run shows
 it as `would resend: bob@example.com`.
 
+**A damaged archive** refuses the run if a line begins `X-Review-Change:` and names the change, but is
+outside any message's header, or its header lacks a field that's needed or has a `To` that isn't its
+`X-Review-Reviewer`. The refusal names the line, as in `sent.mbox: line 23`, and other changes still run.
+Mend that message's header or its `From ` separator. If the line is in a bounce, move the bounce out.
+
 ## Limits
 
 - **A list that's cut short, or in another form** such as that of `git status --short`, can't be told
@@ -83,6 +88,9 @@ it as `would resend: bob@example.com`.
 - **Invisible characters are part of a name or a pattern.** So a stray no-break space in the owners
   file, or a byte-order mark at the start of an argument or of a list's later line, can release a
   reviewer.
+- **Other damage to the archive can't be told.** One changed letter in an attachment can give a wrong
+  mark. A release that's been removed, or whose `X-Review-Change` line has been changed, is forgotten,
+  and its reviewer is asked again.
 - **Whoever can write to the archive's folder can have mail sent in your name.** Keep it out of version
   control, and use `--archive` in a checkout that you don't trust.
 
@@ -172,8 +180,8 @@ tested that a run gets its mail through when the relay and the disk work.
 
 These assume that no other program changes the file during the run, and that std's file calls do as
 they say. Those take back their own bytes if a write or a sync fails. It's only tested that the next run
-reads back what's in `sent.mbox` and `pending.json`, that runs take turns, and that a kill, a power cut
-or a failing disk loses nothing.
+reads back what's in `sent.mbox` and `pending.json`, that damage is refused, that runs take turns, and
+that a kill, a power cut or a failing disk loses nothing.
 
 **The tests** compare series of runs with a model, on generated paths, patterns, patches and authors,
 and with a relay that refuses, loses and garbles. They run two at once, edit the archive during a run,

@@ -7,7 +7,8 @@ import io
 import json { Json }
 import system
 import extra/mbox
-import ./messages { Outgoing }
+import extra/mime
+import ./messages { DamagedMessage, Outgoing }
 import ./owners { Reviewer }
 import ./planning { Sent }
 
@@ -100,14 +101,22 @@ fn read_history(file: io.File, pending: Pending?, change_name: Str) -> History {
     file.size()
   }
 
-  var reader = mbox.Reader.new(), at: Size = 0, history = History {}
+  var reader = mbox.Reader.new(), at: Size = 0, first_chunk = some(copy preamble.bytes)
+  var history = History {}, damage = List<Damage>()
   reader.max_message_bytes = system.no_limit  // Whatever was sent has to be read back.
   {
-    while reader.next(() => next_chunk(file, edit at, end)) is some(message) {
-      history.add(message.bytes, change_name)
+    loop {
+      entry_at = reader.offset()
+      message = reader.next(() => first_chunk.take() else next_chunk(file, edit at, end)) else break
+      if entry_at == 0 and not can_precede_mail(message.bytes) { fail mbox.FormatError {} }
+      excuse_torn_copies(edit damage, message.bytes)
+      history.add(message.bytes, change_name) catch found {
+        damage.push(Damage { entry_at, found })
+      }
     }
 
     if pending is some(held) and not has_buried_entry(file, held) {
+      excuse_torn_copies(edit damage, held.outgoing.text.bytes)
       history.add(held.outgoing.text.bytes, change_name)
     }
   } catch e {
@@ -115,7 +124,41 @@ fn read_history(file: io.File, pending: Pending?, change_name: Str) -> History {
     fail Damaged { file: file.name, reason: "{e}" }
   }
 
+  if damage.first() is some(first) {
+    fail Damaged { file: file.name, reason: "line {first.line_number(file)}: {first.found}" }
+  }
+
   history
+}
+
+// A separator and an empty header, which are read before the file's own bytes. So if the file's
+// first separator is damaged, its message becomes part of a body, as any other's would.
+const preamble = "From -\n\n"
+
+// Any other text above the first separator means that the file isn't an archive at all.
+fn can_precede_mail(text: [u8]) -> Bool {
+  text.trim().is_empty() or messages.has_change_field(text)
+}
+
+// `entry_at` is the offset of the damaged message's separator, counting the preamble.
+data Damage { entry_at: Size, found: DamagedMessage }
+
+fn Damage.line_number(self, file: io.File) -> Int {
+  if @entry_at == 0 { return @found.lines_above }  // The first of those is the preamble's.
+  var separator_line = 1
+  file.read_with(max_bytes: @entry_at - preamble.size, chunk => {
+    separator_line += chunk.count(byte => byte == '\n')
+  })
+
+  separator_line + 1 + @found.lines_above
+}
+
+// A crash can leave the start of an entry, which stays if other mail is added before recovery. That
+// isn't damage, since the message itself is still held, or has been archived further on.
+fn excuse_torn_copies(edit damage: List<Damage>, message: [u8]) {
+  if damage.is_empty() { return }
+  id = messages.id_of(mime.Headers.parse(message)) else return
+  damage.retain(earlier => earlier.found.torn_id != id)
 }
 
 fn next_chunk(file: io.File, edit at: Size, end: Size) -> List<u8>? {

@@ -71,12 +71,14 @@ test "a name that a header has to encode or fold is recognized" {
 }
 
 test "other mail is skipped, but a damaged message about the change is refused" {
-  expect recognize("Subject: Re: [review] fix\n\nX-Review-Change: fix\n", "fix") is none
+  reply = "Subject: Re: [review] fix\n\n> X-Review-Change: fix\n"
+  expect recognize(reply, "fix") is none
+  expect recognize(reply.replace("> ", ""), "fix") fails DamagedMessage { lines_above: 2, .. }
   lost = each("Message-ID", reviewer_field, kind_field)
   expect recognize(
     written("fix", request([])).replace(lost, "X-Lost"),
     "fix",
-  ) fails DamagedMessage {}
+  ) fails DamagedMessage { .. }
 }
 
 test "a thread can be continued, whatever its author's and reviewer's addresses are" {
@@ -97,4 +99,18 @@ test "a thread can be continued, whatever its author's and reviewer's addresses 
 
   reply = compose(change, Letter { ..request([], sent.id), to }, Moment.epoch(), "second-id").text
   expect field(reply, "In-Reply-To") == field(first, "Message-ID")
+}
+
+test "a message's To is read back as its reviewer, whatever the address has in it" {
+  shape = each("_@x.test", "_a@x.test", "a_@x.test", "a_b@x.test", "a@x_y", "a@[_]", "a@[ipv6:_1]")
+  var lost = List<Text>()
+  for first in u8('!')..=u8('~') {
+    for second in u8('!')..=u8('~') {
+      to = Reviewer.parse(shape.replace("_", "{Char(first)}{Char(second)}")) else continue
+      sent = recognize(written("fix", Letter { ..request([]), to }), "fix") catch _ { none }
+      if sent?.to != to { lost.push(Text(to)) }
+    }
+  }
+
+  expect lost == []
 }
