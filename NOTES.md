@@ -95,6 +95,10 @@
 - A message that the relay has confirmed isn't sent again, even if the disk is full, unless the run is
   cut off or the disk breaks before that's recorded. If the run didn't finish archiving the message,
   and a mail program then rewrites the archive, it may be archived twice.
+- Before it sends, a run without `--archive` gives `.review-mail`, new or old, a `.gitignore` with the one
+  line `*`, even if it has no mail to send. One that's already there is left alone. If it can't be
+  written, nothing is sent, and the run exits with 1. A dry run, a refused run and a run with `--archive`
+  write none, even if that names `.review-mail`.
 - Runs that share an archive take turns. Other mail in the archive is kept and ignored.
 - A run is refused if a line of `sent.mbox` begins `X-Review-Change:`, in either case, and names its
   change, and any of these is true. The refusal names the file and that line. Other changes still run.

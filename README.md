@@ -73,6 +73,9 @@ If a run is cut off as the relay is taking a message, nobody can tell whether it
 reviewer may get two copies of one message, though many mailboxes show only one. A dry run shows
 it as `would resend: bob@example.com`.
 
+A run without `--archive` puts a `.gitignore` in `.review-mail`, unless there's one already, so that
+`git clean -fd` leaves the folder alone.
+
 **A damaged archive** refuses the run if a line begins `X-Review-Change:` and names the change, but is
 outside any message's header, or its header lacks a field that's needed or has a `To` that isn't its
 `X-Review-Reviewer`. The refusal names the line, as in `sent.mbox: line 23`, and other changes still run.
@@ -88,6 +91,8 @@ Mend that message's header or its `From ` separator. If the line is in a bounce,
 - **Invisible characters are part of a name or a pattern.** So a stray no-break space in the owners
   file, or a byte-order mark at the start of an argument or of a list's later line, can release a
   reviewer.
+- **`git clean -x` still deletes `.review-mail`,** and with it every thread and release. To be safe from
+  that, give `--archive` a folder outside your checkout.
 - **Other damage to the archive can't be told.** One changed letter in an attachment can give a wrong
   mark. A release that's been removed, or whose `X-Review-Change` line has been changed, is forgotten,
   and its reviewer is asked again.

@@ -27,22 +27,40 @@ Damaged is Shown {
 
 // While one run has the archive open, others wait, so no two can plan from the same history.
 // `turn` locks the folder, since the log's own lock is lost if a mail program replaces sent.mbox.
-pub unique type Archive { folder: Path, turn: io.Lock, log: io.Appender }
+// `is_default` is set if the user didn't choose the folder, which is then inside their checkout.
+pub unique type Archive { folder: Path, is_default: Bool, turn: io.Lock, log: io.Appender }
 
 fn mbox_path(folder: Path) -> Path { "{folder}/sent.mbox" }
 fn pending_path(folder: Path) -> Path { "{folder}/pending.json" }
+fn ignore_path(folder: Path) -> Path { "{folder}/.gitignore" }
 
 // What pending.json becomes if the relay confirms. It's never read, so it's harmless after a crash.
 fn draft_path(folder: Path) -> Path { "{folder}/pending.draft" }
 
 pub spec fn Archive.is_untouched(self) -> Bool { @log.added.is_empty() }
 
-pub fn Archive.open(folder: Path) -> Archive {
+pub fn Archive.open(folder: Path, is_default: Bool) -> Archive {
   claim if succeeds { result.is_untouched() }
 
   io.make_folders(folder)
   turn = io.lock("{folder}/")
-  Archive { folder, turn, log: io.open_appender(mbox_path(folder)) }
+  Archive { folder, is_default, turn, log: io.open_appender(mbox_path(folder)) }
+}
+
+// Keeps `git clean -fd` from deleting the default folder. A .gitignore that's there is left alone.
+pub fn Archive.hide_from_git(self) {
+  claim before io.save_new(path, text, _) {
+    @is_default and path == ignore_path(@folder) and text == "*\n".bytes
+  }
+
+  claim if succeeds and @is_default {
+    io.exists(ignore_path(@folder)) returned true or io.save_new returned _
+  }
+
+  // Looking first needs no room on the disk.
+  if @is_default and not io.exists(ignore_path(@folder)) {
+    io.save_new(ignore_path(@folder), "*\n")
+  }
 }
 
 // The messages about one change, oldest first. Only each reviewer's last request is kept whole.

@@ -83,10 +83,20 @@ pub fn send_letters(
     or send_letter.calls.size == letters.size
   claim before send_letter(_, _, _, _) { finish_earlier_run returned true and not was_stopped() }
 
-  var can_go_on = finish_earlier_run(relay, edit archive) catch e {
-    warn("an earlier run's message: {e}")
-    false
+  // Nothing is sent, not even a held message, while git could clean its record away.
+  claim before finish_earlier_run(_, _) { Archive.hide_from_git returned _ }
+
+  var can_go_on = true
+  archive.hide_from_git() catch e {
+    warn("{e.unquoted()}")
+    can_go_on = false
   }
+
+  can_go_on = can_go_on
+    and (finish_earlier_run(relay, edit archive) catch e {
+      warn("an earlier run's message: {e}")
+      false
+    })
 
   var is_complete = can_go_on
   for at, letter in letters {

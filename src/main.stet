@@ -37,6 +37,7 @@ claim never uses files except [
   io.Appender.sync,
   io.Appender.cut_to,
   io.save,
+  io.save_new,
   io.stage,
   io.rename,
   io.remove,
@@ -44,6 +45,7 @@ claim never uses files except [
 
 claim never uses io.Appender.cut_to except [Archive.recover]
 claim never uses io.save except [Archive.save]
+claim never uses io.save_new except [Archive.hide_from_git]
 claim never uses io.stage except [Archive.hold]
 claim never uses io.rename except [Archive.confirm]
 claim never uses io.remove except [Archive.hold, Archive.discard_held]
@@ -194,7 +196,7 @@ spec fn were_inputs_accepted() -> Bool {
 
 fn run(options: Options) -> u8 {
   // It sends for the change that was named, by the owners and the files that were read.
-  claim before send(_, _, change, rules, paths, diff) {
+  claim before send(_, _, _, change, rules, paths, diff) {
     change.name == options.change
       and Text(change.author) == options.from
       and (last read_rules returned read and identical(read, rules))
@@ -205,11 +207,12 @@ fn run(options: Options) -> u8 {
       }
   }
 
+  claim before send(_, _, is_default, _, _, _, _) { is_default == (options.archive is none) }
   claim if succeeds and not options.dry_run { (result == 0) == send returned true }
 
   // Nothing is reported, sent or written until every input has been accepted.
   claim before Console.print(_) { were_inputs_accepted() }
-  claim before send(_, _, _, _, _, _) { were_inputs_accepted() }
+  claim before send(_, _, _, _, _, _, _) { were_inputs_accepted() }
 
   // A dry run sends nothing and writes no file.
   claim if options.dry_run { send never called } else { preview never called }
@@ -241,7 +244,8 @@ fn run(options: Options) -> u8 {
   address =
     options.relay else settings.parse_peer("localhost:25") else panic("it's a valid address")
   relay = Relay { address, login }
-  if send(relay, folder, change, rules, paths, diff) { 0 } else { exit_not_sent }
+  is_default_folder = options.archive is none
+  if send(relay, folder, is_default_folder, change, rules, paths, diff) { 0 } else { exit_not_sent }
 }
 
 // Returns the sections that a letter's files are to be compared with.
@@ -301,6 +305,7 @@ fn preview(folder: Path, change: Change, rules: [Rule], paths: [FilePath], diff:
 fn send(
   relay: Relay,
   folder: Path,
+  is_default_folder: Bool,
   change: Change,
   rules: [Rule],
   paths: [FilePath],
@@ -333,7 +338,10 @@ fn send(
 
   claim if succeeds { result == send_letters returned true }
 
-  var archive = Archive.open(folder) catch e { fail InvalidInput { message: "{e}" } }
+  var archive = Archive.open(folder, is_default_folder) catch e {
+    fail InvalidInput { message: "{e}" }
+  }
+
   history = archive.history(change.name) catch e { fail InvalidInput { message: "{e}" } }
   plan = planning.plan(rules, paths, history.sent, change.author.as_reviewer())
   letters = with_shares(plan.letters, diff, history)
