@@ -32,7 +32,8 @@ class Session(socketserver.StreamRequestHandler):
             if verb == "QUIT":
                 return
             if verb == "DATA":
-                self.receive()
+                if not self.receive():
+                    return
             elif verb == "EHLO":
                 self.reply("250-hello\r\n250 " + ("STARTTLS" if offers_tls else "AUTH PLAIN"))
             elif verb == "STARTTLS":
@@ -49,18 +50,30 @@ class Session(socketserver.StreamRequestHandler):
                 self.reply("250 ok")
 
     def receive(self):
+        """Returns whether the session goes on."""
         self.reply("354 go on")
-        lines = []
+        lines, size = [], 0
         while (line := self.rfile.readline()) != b".\r\n":
             if not line:
-                return
+                return False
+            size += len(line)
+            if size > self.server.max_bytes:
+                self.connection.sendall(self.server.last_words)
+                return False
             lines.append(line.removeprefix(b".").replace(b"\r\n", b"\n"))
         self.server.received.append(b"".join(lines))
         self.reply("250 queued")
+        return True
 
 
 class Relay(socketserver.ThreadingTCPServer):
-    """Keeps what it's sent in `received`. It stops when the script ends."""
+    """Keeps what it's sent in `received`. It stops when the script ends.
+
+    Once a message passes `max_bytes`, it sends `last_words` and hangs up.
+    """
+
+    max_bytes = float("inf")
+    last_words = b"552 message too big\r\n"
 
     daemon_threads = True
     allow_reuse_address = True
