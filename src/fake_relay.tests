@@ -5,10 +5,15 @@ import streams
 import extra/mime
 
 // What the relay does with a message. Only after `accept` does it tell the sender that it took it.
+// Each `drop` hangs up without a word, before the message's end.
 pub table Answer   | is_delivered: Bool {
   accept           | true
   refuse_session   | false
   refuse_recipient | false
+  drop_at_envelope | false
+  drop_at_data     | false
+  drop_at_body     | false
+  refuse_at_body   | false
   refuse_message   | false
   lose_message     | false
   hang_up          | true
@@ -80,14 +85,19 @@ fn serve_session(connection: net.Conn) {
       expect to.is_empty()  // Each message has one recipient.
       to = path.trim_chars(brackets)
       if FakeRelay.answer(to) is :refuse_recipient { return connection.add("550 no such user\r\n") }
+      if FakeRelay.answer(to) is :drop_at_envelope { return }
     }
 
     connection.add("250 ok\r\n")
   }
 
-  connection.add("354 go on\r\n")
-  text = read_message(connection, edit lines) else return
   answer = FakeRelay.answer(to)
+  if answer is :drop_at_data { return }
+  connection.add("354 go on\r\n")
+  if answer is :drop_at_body { return }
+  if answer is :refuse_at_body { return connection.add("552 message too big\r\n") }
+
+  text = read_message(connection, edit lines) else return
   if answer.is_delivered { FakeRelay.deliver(Mail { sender, to, text }) }
   match answer {
     :accept => connection.add("250 queued\r\n")

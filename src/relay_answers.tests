@@ -3,7 +3,7 @@ import extra/mbox
 import server/scenarios {
   CommandResult, read_file, run_command, set_certificate_problem, set_disk_fault,
 }
-import ./fake_relay { FakeRelay, Mailroom, relay_port }
+import ./fake_relay { Answer, FakeRelay, Mailroom, relay_port }
 import ./main
 
 with FakeRelay = Mailroom.new()
@@ -36,6 +36,40 @@ test "a reviewer who's refused is reported, and the others get their mail" with 
 
     expect recipients() == ["ann@x.test", "cy@x.test"]
     expect archived() == FakeRelay.mails().map(mail => mail.text)
+  })
+}
+
+test "wherever the relay cuts a new message short, nothing is held, and the others are sent"
+    with scenarios {
+  (answer, reason) = each(
+    (Answer.drop_at_envelope, "the relay closed the connection"),
+    (Answer.drop_at_data, "the relay closed the connection"),
+    (Answer.drop_at_body, "the relay stopped taking the message before its end"),
+    (Answer.refuse_at_body, "the relay answered 552 message too big"),
+  )
+
+  with_relay(() => {
+    FakeRelay.set_answer("bob@x.test", answer)
+    expect push() == CommandResult {
+      exit_code: 1,
+      stdout: "request: ann@x.test (1 file)\nrequest: cy@x.test (1 file)\n",
+      stderr: "review-mail: request to bob@x.test: {reason}\n",
+    }
+
+    expect read_file(".review-mail/pending.json") is none
+    expect archived() == FakeRelay.mails().map(mail => mail.text)
+  })
+}
+
+test "a held message stays held if the relay cuts its repeat short" with scenarios {
+  with_relay(() => {
+    FakeRelay.set_answer("ann@x.test", :hang_up)
+    expect push().exit_code == 1
+    held = read_file(".review-mail/pending.json") else panic("a message is held")
+
+    FakeRelay.set_answer("ann@x.test", each(:drop_at_envelope, :drop_at_body, :refuse_at_body))
+    expect push().exit_code == 1 and recipients() == ["ann@x.test"]
+    expect read_file(".review-mail/pending.json") == held
   })
 }
 

@@ -7,6 +7,7 @@ import socketserver
 import ssl
 import subprocess
 import threading
+import time
 
 IMPLICIT_TLS_PORT = 465
 
@@ -35,7 +36,7 @@ class Session(socketserver.StreamRequestHandler):
                 if not self.receive():
                     return
             elif verb == "EHLO":
-                self.reply("250-hello\r\n250 " + ("STARTTLS" if offers_tls else "AUTH PLAIN"))
+                self.reply(f"250-hello\r\n250-{self.server.extension}\r\n250 " + ("STARTTLS" if offers_tls else "AUTH PLAIN"))
             elif verb == "STARTTLS":
                 self.reply("220 go on")
                 self.secure()
@@ -46,6 +47,8 @@ class Session(socketserver.StreamRequestHandler):
                 self.reply("235 welcome" if password == "right" else f"535 {password} is wrong")
             elif verb == "RCPT" and "nobody@" in line:
                 self.reply("550 5.1.1 no such user")
+            elif verb == "RCPT" and "banned@" in line:
+                return self.reply("550 5.7.1 go away")
             else:
                 self.reply("250 ok")
 
@@ -58,6 +61,7 @@ class Session(socketserver.StreamRequestHandler):
                 return False
             size += len(line)
             if size > self.server.max_bytes:
+                time.sleep(self.server.pause)
                 self.connection.sendall(self.server.last_words)
                 return False
             lines.append(line.removeprefix(b".").replace(b"\r\n", b"\n"))
@@ -69,10 +73,12 @@ class Session(socketserver.StreamRequestHandler):
 class Relay(socketserver.ThreadingTCPServer):
     """Keeps what it's sent in `received`. It stops when the script ends.
 
-    Once a message passes `max_bytes`, it sends `last_words` and hangs up.
+    Once a message passes `max_bytes`, it waits for `pause` seconds, sends `last_words` and hangs up.
     """
 
     max_bytes = float("inf")
+    pause = 0
+    extension = "HELP"
     last_words = b"552 message too big\r\n"
 
     daemon_threads = True
