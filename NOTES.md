@@ -24,6 +24,7 @@
 12. My own run never writes me a new request.
 13. Leaving me out changes no other reviewer's message.
 14. A damaged separator, or an empty line in a header, never gets a released reviewer asked again.
+15. A new message that the relay cuts short stops no other message.
 
 ## Other rules
 - A released reviewer stays released, even if they own a changed file again. If it has no other owner,
@@ -87,6 +88,11 @@
 - If the relay refuses one message, the others are still sent, and the refused one counts as never
   sent. If it can't be used at all, or doesn't confirm a message, or the disk fails, the rest aren't
   tried. Each message that wasn't sent, or was sent but not archived, is named on standard error.
+- A new message also counts as refused if the relay hangs up once it's been given the sender, or answers
+  or stops reading during the text, before the message's end has been sent. Its answer is shown if it can
+  be read. A relay that hangs up before it's given the sender can't be used at all.
+- A message that was sent whole and not answered is held, even if the relay never read all of it. One
+  that an earlier run held stays held, even if the relay refuses its repeat or cuts it short.
 - A held message that can't be sent again stops every change in its archive. Removing `pending.json`
   gives up on it.
 - A dry run prints `would resend: ADDRESS` just when a real run would send the held message again,

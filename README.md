@@ -73,6 +73,10 @@ If a run is cut off as the relay is taking a message, nobody can tell whether it
 reviewer may get two copies of one message, though many mailboxes show only one. A dry run shows
 it as `would resend: bob@example.com`.
 
+If the relay hangs up before a new message's end has been sent, that message can't have arrived. It
+counts as refused, so it isn't held, and the others are still tried. If it was too big, run again with a
+lower `--max-patch`.
+
 A run without `--archive` puts a `.gitignore` in `.review-mail`, unless there's one already, so that
 `git clean -fd` leaves the folder alone.
 
@@ -91,6 +95,9 @@ Mend that message's header or its `From ` separator. If the line is in a bounce,
 - **Invisible characters are part of a name or a pattern.** So a stray no-break space in the owners
   file, or a byte-order mark at the start of an argument or of a list's later line, can release a
   reviewer.
+- **A relay that hangs up without an answer** may do so after the whole message has been sent, though it
+  never read the end. That's likely for a small message. It can't be told from one that arrived, so it's
+  held, and stops every change until it's sent again or you remove `pending.json`.
 - **`git clean -x` still deletes `.review-mail`,** and with it every thread and release. To be safe from
   that, give `--archive` a folder outside your checkout.
 - **Other damage to the archive can't be told.** One changed letter in an attachment can give a wrong

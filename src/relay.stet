@@ -1,6 +1,6 @@
 // Sends a message through an SMTP relay, over a connection of its own.
 import error
-import net
+import net { Net }
 import settings
 import smtp
 import tasks
@@ -10,6 +10,12 @@ const reply_timeout = 1m
 
 // The relay already has the message by then, so it gets the ten minutes that RFC 5321 advises.
 const confirmation_timeout = 10m
+
+// A relay's system may put off acknowledging its last packet, which is at most this large.
+const max_packet_bytes = 65_536
+
+// RFC 5321's limit on a line of a reply.
+const max_reply_bytes = 512
 
 // How a message can fail. Only after `unconfirmed` may the relay have taken it.
 pub type Problem = unavailable | refused | unconfirmed
@@ -44,7 +50,13 @@ pub fn Relay.begin(self, sender: smtp.Address, to: smtp.Address) -> Transfer {
     else panic("the host name is valid, and there's a recipient")
   var transfer = Transfer { connection, client }
   step = transfer.negotiate(self, options.implicit_tls) catch e {
-    fail SendError { problem: :unavailable, reason: "{e.detail()}" }
+    // Hanging up on an envelope refuses that message alone. With pipelining, the relay may have
+    // said why in a reply that the client hasn't acted on yet.
+    is_refusal = transfer.client.has_sent_mail_command and e.cause is not :timed_out
+    problem: Problem = if is_refusal { :refused } else { :unavailable }
+    has_answer = is_refusal and transfer.client.code >= 400
+    reason = if has_answer { transfer.explain(:refused) } else { "{e.detail()}" }
+    fail SendError { problem, reason }
   }
 
   if step is :failed(failure) {
@@ -88,14 +100,28 @@ pub fn Transfer.finish(take self, message: Str) {
   claim smtp.Client.write_data.calls.size == 1
   claim if succeeds { last smtp.Client.read returned :sent }
 
-  // Once the relay has the message, only its own refusal shows that the message wasn't sent.
+  // A message can't have arrived without its end. Once that may have been sent, only the relay's
+  // own refusal shows that it didn't.
   claim never fails SendError { problem: :unavailable, .. }
-  claim if fails SendError { problem: :refused, .. } { last smtp.Client.read returned :failed(_) }
+  claim if fails SendError { problem: :refused, .. } {
+    smtp.Client.end_data never called or last smtp.Client.read returned :failed(_)
+  }
+
+  // Any failure before the end is a refusal, and the end is only sent to a relay that's still
+  // there.
+  claim if smtp.Client.end_data never called { fails SendError { problem: :refused, .. } }
+  claim before smtp.Client.end_data(_, _) { Transfer.send_body returned true }
 
   var out = List<u8>()
   if not @client.write_data(message, edit out) { panic("the relay has asked for the message") }
+  if not @send_body(out) { fail SendError { problem: :refused, reason: @explain_cut() } }
+
+  out.clear()
   _ = @client.end_data(edit out)
-  step = @exchange(out, confirmation_timeout) catch e {
+
+  // If the relay has only just hung up, its answer can still be read.
+  @connection.add(out) catch _ {}
+  step = @exchange([], confirmation_timeout) catch e {
     fail SendError { problem: :unconfirmed, reason: "{e.detail()}" }
   }
 
@@ -107,6 +133,36 @@ pub fn Transfer.finish(take self, message: Str) {
 
   if step is not :sent {
     panic("with one recipient, a message is either sent or failed")
+  }
+}
+
+// Writes all of a message but its end, and returns whether the relay is still waiting for more. A
+// write only fills this machine's buffers, which can hold megabytes, so it also waits for those.
+fn Transfer.send_body(self, body: [u8]) -> Bool {
+  tasks.limit_waits(confirmation_timeout, () => {
+    @connection.add(body) catch _ { return false }
+    while net.read_would_block(@connection) {
+      if Net.unacked_bytes(@connection) <= max_packet_bytes { return true }
+      if tasks.sleep(1ms) is not :woke { break }
+    }
+
+    false
+  })
+}
+
+// Returns why the relay didn't wait for a message's end, in its own words if they can be read.
+fn Transfer.explain_cut(edit self) -> Text {
+  var answer = List<u8>(), out = List<u8>()
+  tasks.limit_waits(reply_timeout, () => {
+    while not answer.has('\n') and answer.size < max_reply_bytes {
+      answer += @connection.next() else break
+    }
+  }) catch _ {}
+
+  if not answer.is_empty() and @client.read(answer, edit out) is :failed(failure) {
+    @explain(failure)
+  } else {
+    "the relay stopped taking the message before its end"
   }
 }
 
