@@ -99,6 +99,37 @@ test "an argument in git's quotes is the file that it names" with scenarios {
   })
 }
 
+test "a ? or a set matches one byte of a name that isn't UTF-8" with scenarios {
+  with_owners("* ann@x.test\ncaf?.c bob@x.test\ncaf??.c cy@x.test\ncaf????.c dee@x.test\n", () => {
+    expect push(`-n '"caf\351.c"' café.c '"caf\351\350.c"' cafe.c`) == CommandResult {
+      stdout: """
+        would send request: bob@x.test (2 files)
+          "caf\\351.c"
+          cafe.c
+        would send request: cy@x.test (2 files)
+          café.c
+          "caf\\351\\350.c"
+
+        """,
+    }
+  })
+}
+
+test "a folder whose name isn't UTF-8 keeps its reviewer" with scenarios {
+  with_owners("* ann@x.test\n/d[!x]/ bob@x.test\nd[a-z].c cy@x.test\n", () => {
+    expect push("da/a.c").stdout == "request: bob@x.test (1 file)\n"
+    expect push(`-n '"d\351/a.c"' '"d\351.c"'`) == CommandResult {
+      stdout: """
+        would send request: bob@x.test (1 file)
+          "d\\351/a.c"
+        would send request: ann@x.test (1 file)
+          "d\\351.c"
+
+        """,
+    }
+  })
+}
+
 fn each_piece() -> Str {
   each("db/u", "./", "\"", `\`, `\303\251`, "\t", " ", "\u{feff}")
 }
