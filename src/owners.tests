@@ -33,6 +33,11 @@ test "comments, blank lines, tabs, CR LF and a byte-order mark are allowed" {
   expect owners(text, "a") == "ann@x.test"
 }
 
+test "a byte-order mark at the start of a pattern is dropped on any line" {
+  text = "* ann@x.test\n\u{feff}{each("*.c", "?.c")} bob@x.test\n"
+  expect owners(text, each("a.c", system.decode_file_name(concat([[0xe9], ".c"])))) == "bob@x.test"
+}
+
 test "a file with only blank lines and comments is refused" {
   lines = List.filled_by(each(0..=2), _ => each("\n", " \t\r\n", "# * ann@x.test\n", "  #"))
   expect parse(each("", "\u{feff}") + lines.join("")) fails NoPatterns {}
