@@ -25,6 +25,7 @@
 13. Leaving me out changes no other reviewer's message.
 14. A damaged separator, or an empty line in a header, never gets a released reviewer asked again.
 15. A new message that the relay cuts short stops no other message.
+16. `?` and `[...]` each match one byte of a name, as in git, whatever its encoding.
 
 ## Other rules
 - A released reviewer stays released, even if they own a changed file again. If it has no other owner,

@@ -15,6 +15,8 @@ your PATH. At the top of your project, write a file named OWNERS:
     *.lock    # nobody owns these
 
 An `@` in a pattern has to be written `\@`, as in `*\@2x.png`, so that it can't be a stray address.
+As in git, `?` and `[...]` each match one byte, so `caf?.c` matches a Latin-1 `café.c`, and `caf??.c` a
+UTF-8 one.
 
 After each push, give the change's name and **all** of its files, not just those in that push:
 

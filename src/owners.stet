@@ -1,6 +1,8 @@
 // The owners file, which says who reviews each path.
 import glob
 import smtp
+import system
+import ./byte_pattern { BytePattern }
 import ./changed_files { FilePath }
 
 // A reviewer's address. It's in lower case, so that two spellings are one reviewer with one thread.
@@ -17,10 +19,26 @@ pub fn Reviewer.address(self) -> smtp.Address {
 }
 
 // One line of the file. With no reviewers, it leaves its paths unowned.
-pub type Rule { pattern: glob.Gitignore, pub readonly reviewers: List<Reviewer> }
+// `by_bytes` is the same pattern, if it could tell an escape in a path from the byte that it stands
+// for.
+pub type Rule {
+  pattern: glob.Gitignore,
+  by_bytes: BytePattern?,
+  pub readonly reviewers: List<Reviewer>,
+}
+
+// In a path, each byte that isn't UTF-8 is escaped as a character of four bytes, starting with
+// this.
+const escape_start: u8 = 0xf4
 
 // A pattern matches a path if it names the file itself, or any folder above it.
-pub fn Rule.matches(self, path: Str) -> Bool { @pattern.ignores(path, false) }
+pub fn Rule.matches(self, path: Str) -> Bool {
+  if @by_bytes is some(pattern) and path.bytes.has(escape_start) {
+    return pattern.matches(system.raw_name_bytes(path))
+  }
+
+  @pattern.ignores(path, false)
+}
 
 pub type Problem = bad_pattern(Text) | impossible_path(Text) | bare_at(Text) | bad_address(Text)
 pub data InvalidLine { line_number: Int, problem: Problem }
@@ -83,7 +101,10 @@ fn parse_rule(line: Str) -> Rule {
     reviewers.push_unique(Reviewer.parse(word) else fail Problem.bad_address(word))
   }
 
-  Rule { pattern: glob.parse_gitignore(pattern), reviewers }
+  // parse_gitignore drops a byte-order mark at the start, which suits two files that were joined.
+  counts_bytes = pattern.bytes.any(byte => byte is '?' | '[' or byte == escape_start)
+  by_bytes = if counts_bytes { BytePattern.parse(pattern.trim_prefix("\u{feff}")) } else { none }
+  Rule { pattern: glob.parse_gitignore(pattern), by_bytes, reviewers }
 }
 
 // Files are matched by their one spelling, so a pattern such as ./db/ or db//a would never match.
