@@ -118,6 +118,19 @@ test "nothing is sent if any input is wrong" with scenarios {
   })
 }
 
+test "the help says that - is only input, and that only a list can be repeated" with scenarios {
+  with_tool(_ => {
+    result = run_command(each("--help", "-h", "fix a.c --help"))
+    expect result.exit_code == 0 and result.stdout.starts_with("usage: review-mail ")
+    expect result.stdout.lines()
+        .filter(line => line.contains("standard") or line.contains("repeated"))
+      == [
+        "  --files-from LIST  read more files, one on each line (- for standard input) (can be repeated)",
+        "  --patch FILE       just one patch from git diff, in place of the files (- for standard input)",
+      ]
+  })
+}
+
 test "a name that begins with a byte-order mark isn't taken for the name after it" with scenarios {
   with_tool(since => {
     expect push("fix b.sql").exit_code == 0
