@@ -349,6 +349,13 @@ fn send(
   send_letters(relay, edit archive, change, letters)
 }
 
+// Corrects what std/cli says from an option's type. No option is an output, and --patch is only a
+// List so that a second can be refused.
+fn help_line(generated: Str) -> Text {
+  line = generated.replace("standard input or output", "standard input")
+  if line.starts_with("  --patch ") { line.replace(" (can be repeated)", "") } else { line }
+}
+
 fn main() -> u8 {
   // Apart from --help and a dry run, it only exits with 0 if every message was sent.
   claim if result == 0 {
@@ -372,7 +379,12 @@ fn main() -> u8 {
   // Nobody gets a second letter from a second plan.
   claim send_letters.calls.size <= 1
 
-  options = cli.read<Options>("review-mail") catch e { return cli.report(e) }
+  options = cli.read<Options>("review-mail", prints_help: false) catch e {
+    if e.reason is not :help { return cli.report(e) }
+    for line in e.help { Console.print(help_line(line)) }
+    return 0
+  }
+
   run(options) catch e {
     match e {
       InvalidInput(invalid) => {
