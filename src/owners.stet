@@ -126,9 +126,15 @@ fn find_unescaped(text: Str, is_wanted: fn(u8) -> Bool) -> Size? {
 }
 
 pub spec fn is_last_match(rules: [Rule], at: Int, path: Str) -> Bool {
+  opaque
   0 <= at < rules.size
     and rules[at].matches(path)
     and every later in at + 1..rules.size { not rules[later].matches(path) }
+}
+
+spec fn has_no_match(rules: [Rule], path: Str) -> Bool {
+  opaque
+  every rule in rules { not rule.matches(path) }
 }
 
 // Returns the reviewers that the last matching pattern names.
@@ -137,7 +143,7 @@ pub fn owners_of(rules: [Rule], path: Str) -> List<Reviewer> {
     if is_last_match(rules, at, path) { result == rules[at].reviewers }
   }
 
-  claim if (every rule in rules { not rule.matches(path) }) { result.is_empty() }
+  claim if has_no_match(rules, path) { result.is_empty() }
 
   last = rules.last_where(rule => rule.matches(path)) else return []
   last.reviewers
