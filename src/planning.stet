@@ -124,6 +124,12 @@ pub fn plan(rules: [Rule], paths: [FilePath], history: [Sent], author: Reviewer?
   files = paths.map(path => RoutedFile { path, owners: owners_of(rules, Text(path)) })
   reviewers = active_reviewers(files, history)
   letters = reviewers.map(reviewer => letter_for(reviewer, files, history))
+  prove every at, path in paths {
+    files[at].path == path and files[at].owners == owners_of(rules, Text(path))
+  }
+
+  prove files.all_distinct(file => file.path)
+  prove every reviewer in reviewers { any letter in letters { letter.to == reviewer } }
   unowned =
     files.filter(file => not file.owners.any(owner => owner != author and reviewers.has(owner)))
   Plan {
