@@ -114,7 +114,9 @@
   - Its header's `To` isn't just the address in `X-Review-Reviewer`. Case and a display name don't count.
   - Its header has an earlier `X-Review-Change`, as when two headers have run together.
 - Nothing that the tool writes or a cut-off run leaves is damage. That includes a name that's wrapped
-  onto such a line, and the start of a header whose message is still held or is archived further on.
+  onto such a line, and a header that's cut short or has zeros in it, if its message is still held or is
+  archived further on. The exception is a power cut that loses an entry's start and keeps that line, if
+  a mail program then edits the archive before the next run. That looks like a damaged separator.
 - Text above the first separator stops every change if it has no `X-Review-Change:` line, since the
   file may not be an archive at all.
 - An attachment in the archive that can't be read as a patch refuses a run that has to compare with it,

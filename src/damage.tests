@@ -257,6 +257,7 @@ test "nothing that the tool writes is damage, wherever a name is wrapped" with s
 test "no part of an entry that a cut-off run leaves is damage, even with other mail after it"
     with scenarios {
   after = each("", "\n\nFrom ann@x.test Thu Jan  7 13:00:00 2027\n\nFine\n\n")
+  has_hole = each(false, true)
   with_tool(() => {
     expect push("fix a.c").exit_code == 0
     before = read_file(archive_file) else panic("it has been archived")
@@ -270,7 +271,10 @@ test "no part of an entry that a cut-off run leaves is damage, even with other m
     // The second run finds no held message. The third is for a change that a cut name spells.
     released = CommandResult { stdout: "unowned: a.c (already released: ann@x.test)\n" }
     for size in before.size..=whole.size {
-      write_file(archive_file, whole[..size] + after)
+      // A power cut can also leave zeros, and then a later part that did reach the disk.
+      later = whole[max(size, whole.size - 120)..]
+      rest = if has_hole { "\u{0}".repeat(whole.size - size - later.size) + later } else { "" }
+      write_file(archive_file, whole[..size] + rest + after)
       write_file(pending_file, held.replace("false", "true"))
       for _ in 0..2 { expect (size, push("fix a.c")) == (size, released) }
       expect push("-n fi a.c").stdout.starts_with("would send request: ann@x.test (1 file)\n")

@@ -158,7 +158,8 @@ fn opening(name: Str, letter: Letter) -> Text {
 }
 
 // A line names the change, but isn't part of a sound header. `lines_above` counts the message's
-// lines before it. `torn_id` is the Message-ID of a message that stops within its header.
+// lines before it. `torn_id` is its Message-ID, if it looks like what a crash leaves: it stops
+// within its header, or has zeros for what never reached the disk.
 pub data DamagedMessage { lines_above: Size, torn_id: Text? }
 
 DamagedMessage is Shown {
@@ -188,10 +189,10 @@ pub fn recognize(message: [u8], change_name: Str) -> Sent? {
 }
 
 fn damage_at(message: [u8], at: Size) -> DamagedMessage {
-  has_body = message.trim_end().lines().any(line => line.is_empty())
+  is_torn = message.has(0) or not message.trim_end().lines().any(line => line.is_empty())
   DamagedMessage {
     lines_above: message[..at].count(byte => byte == '\n'),
-    torn_id: if has_body { none } else { id_of(mime.Headers.parse(message)) },
+    torn_id: if is_torn { id_of(mime.Headers.parse(message)) } else { none },
   }
 }
 

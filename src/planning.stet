@@ -129,7 +129,10 @@ pub fn plan(rules: [Rule], paths: [FilePath], history: [Sent], author: Reviewer?
   }
 
   prove files.all_distinct(file => file.path)
-  prove every reviewer in reviewers { any letter in letters { letter.to == reviewer } }
+  prove every reviewer in reviewers {
+    any letter in letters { letter.to == reviewer }
+  }
+
   unowned =
     files.filter(file => not file.owners.any(owner => owner != author and reviewers.has(owner)))
   Plan {
