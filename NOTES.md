@@ -1,10 +1,7 @@
 # Notes
 
 ## Open questions
-- **What should happen to a file that nobody but the author could review?** The author gets no request
-  (rule 12), and no file may slip through (rule 2). So it's reported as unowned, with the note
-  `(the author's own)`, and the run still exits with 0. It could instead have a report line of its own,
-  or go to the reviewers of an earlier pattern, though that would change rules 1, 2 or 13.
+None.
 
 ## Rules that must always hold
 1. My message lists exactly the changed files whose last matching pattern names me.
@@ -41,7 +38,7 @@
   again even if it's a request to the author.
 - A file whose owners are just the author, or the author and released reviewers, is reported as
   `unowned: a.c (the author's own)` or `unowned: a.c (the author's own; already released: bob@x.test)`.
-  An author who has been released is named as any released reviewer is.
+  The run still exits with 0. An author who has been released is named as any released reviewer is.
 - A pattern that matches a folder covers all that's below it, so `docs/*` covers `docs/a/b`. Patterns
   are case-sensitive, `\ ` is a space in one, and `!` isn't allowed at the start.
 - `lib/` doesn't match a submodule named lib, since each given path is taken as a file. `lib` does.
@@ -65,7 +62,8 @@
 - A name with a control character, a quote, a backslash or bytes that aren't UTF-8 is shown in git's
   quotes.
 - Invisible characters, such as a no-break space or a byte-order mark, are part of a name or a pattern.
-  Only a byte-order mark at the very start of a list or of the owners file is dropped.
+  But a byte-order mark is dropped at the very start of a list or of the owners file, and at the start
+  of a pattern on any line of the owners file, which suits two files that were joined.
 - A patch's section runs from a line that begins `diff --git ` to the next. Its names follow `a/` and
   `b/`, and obey the rules for paths. Added, deleted, binary and mode-only files all count.
 - A rename changes the old name and then the new, and its section belongs to both. A copy changes only

@@ -171,6 +171,8 @@ its repeats count as one message.
   that reviewer alone, its In-Reply-To and References have the plan's first Message-ID, and a request's
   text is its opening and then a line for each of the plan's files. Its only attachment is the diff that
   was chosen for it.
+- Once the relay has asked for a message's text, a failure before the text's end is written counts as a
+  refusal. After that, only an answer from the relay can. Noticing that it has hung up is only tested.
 - A dry run sends nothing and writes no file. What it prints, and that a real run then sends just
   that, are only tested.
 
@@ -181,7 +183,7 @@ tested that a run gets its mail through when the relay and the disk work.
 
 **The archive** (src/archive.stet). It's proved that:
 - No message is handed to the relay until it's saved in `pending.json`. It stays there until the relay
-  has refused or confirmed it. That a confirmed one stays until it's safely in `sent.mbox`, even if the
+  has refused it, cut it short or confirmed it. That a confirmed one stays until it's safely in `sent.mbox`, even if the
   disk fails, is only tested.
 - When the relay confirms a message, the run tries both to note that in `pending.json` and to archive
   it.
@@ -194,12 +196,14 @@ tested that a run gets its mail through when the relay and the disk work.
 
 These assume that no other program changes the file during the run, and that std's file calls do as
 they say. Those take back their own bytes if a write or a sync fails. It's only tested that the next run
-reads back what's in `sent.mbox` and `pending.json`, that damage is refused, that runs take turns, and
-that a kill, a power cut or a failing disk loses nothing.
+reads back what's in `sent.mbox` and `pending.json`, that damage is refused, that the default folder
+gets its `.gitignore`, that runs take turns, and that a kill, a power cut or a failing disk loses
+nothing.
 
 **The tests** compare series of runs with a model, on generated paths, patterns, patches and authors,
-and with a relay that refuses, loses and garbles. They run two at once, edit the archive during a run,
-and simulate kills, power cuts and full or failing disks. Scripts try the built tool with 100,000 files,
-as a list and as a patch, with STARTTLS and a login, with TLS from the start, and against git's
-reading of the patterns and its own diffs. The last three are skipped on a machine where they can't
-listen on port 465, or that has no git.
+and with a relay that refuses, hangs up, loses and garbles. They run two at once, edit the archive during
+a run, damage its separators and headers, and simulate kills, power cuts and full or failing disks.
+Scripts try the built tool with 100,000 files, as a list and as a patch, with a relay that cuts a large
+message short, with STARTTLS and a login, with TLS from the start, and against git's reading of the
+patterns, its own diffs and `git clean`. The last four are skipped on a machine where they can't listen
+on port 465, or that has no git.
