@@ -1,32 +1,10 @@
 // These tests damage the archive, and then run the real main.
-import server/scenarios { CommandResult, read_file, run_command, write_file }
-import ./fake_relay { FakeRelay, Mailroom, relay_port }
-import ./main
+import server/scenarios { CommandResult, read_file, write_file }
+import ./fake_relay { FakeRelay, Mailroom }
+import ./samples { edited }
+import ./setup { archive_file, archive_text, pending_file, push, with_tool }
 
 with FakeRelay = Mailroom.new()
-
-const archive_file = ".review-mail/sent.mbox"
-const pending_file = ".review-mail/pending.json"
-
-const patch_text = """
-  diff --git a/a.c b/a.c
-  index 5626abf..f719efd 100644
-  --- a/a.c
-  +++ b/a.c
-  @@ -1 +1 @@
-  -one
-  +two
-
-  """
-
-fn with_tool(scene: fn()) {
-  files: [(Str, [u8])] = [("OWNERS", "* ann@x.test\n"), ("fix.diff", patch_text)]
-  scenarios.run(main.main, autostart: false, files: files, beside: fake_relay.serve, () => scene())
-}
-
-fn push(arguments: Str) -> CommandResult {
-  run_command("--from me@x.test --relay localhost:{relay_port} {arguments}")
-}
 
 fn is_refused_at(result: CommandResult, line_number: Int) -> Bool {
   result.exit_code == 2
@@ -78,7 +56,7 @@ const ann_release = """
   """
 
 test "a damaged message refuses the run, which names its line" with scenarios {
-  (archived, files, line_number) = each(
+  (damaged, files, line_number) = each(
     (ann_request + ann_release.replace("Subject:", "\nSubject:"), "a.c", 25),
     (ann_request + ">" + ann_release, "a.c", 24),
     (ann_request.replace("Reviewer: ann", "Reviewer: anm"), "a.c", 7),
@@ -86,9 +64,10 @@ test "a damaged message refuses the run, which names its line" with scenarios {
   )
 
   with_tool(() => {
-    write_file(archive_file, archived)
+    write_file(archive_file, damaged)
+    write_file("fix.diff", edited("a.c"))
     expect is_refused_at(push("fix {files} {each("--dry-run", "")}"), line_number)
-    expect FakeRelay.mails().is_empty() and read_file(archive_file) == archived
+    expect FakeRelay.mails().is_empty() and read_file(archive_file) == damaged
   })
 }
 
@@ -123,9 +102,7 @@ fn each_change() -> Text {
   each("fix", "word ".repeat(40) + "end", "café ".repeat(20) + "end")
 }
 
-fn archive_lines() -> List<Text> {
-  (read_file(archive_file) else "").lines().map(line => Text(line))
-}
+fn archive_lines() -> List<Text> { archive_text().lines().map(line => Text(line)) }
 
 fn write_lines(lines: [Text], ending: Str = "\n") {
   write_file(archive_file, lines.map(line => "{line}{ending}").join(""))
@@ -154,6 +131,7 @@ test "no damaged separator or empty line changes what a run does, unless it's re
     with scenarios {
   (change, ending) = (each_change(), each("\n", "\r\n"))
   with_tool(() => {
+    write_file("fix.diff", edited("a.c"))
     for arguments in ["'{change}' --patch fix.diff", "tidy --patch fix.diff"] {
       expect push(arguments).exit_code == 0
     }
@@ -242,7 +220,7 @@ test "nothing that the tool writes is damage, wherever a name is wrapped" with s
   with_tool(() => {
     names = List.filled_by(160, size => "é{"a".repeat(size)}X-Review-Change: fix")
     files = names.map(name => "'{name}'").join(" ")
-    write_file("fix.diff", names.map(name => patch_text.replace("a.c", name)).join(""))
+    write_file("fix.diff", names.map(name => edited(name)).join(""))
     for change in ["fix", "tidy", "X-Review-Change: fix"] {
       expect push("'{change}' {each(files, "--patch fix.diff")}").exit_code == 0
     }

@@ -63,9 +63,7 @@ pub shared port FakeRelay = Mailroom { set_answer, answer, deliver, mails }
 pub const relay_port: net.Port = 2525
 
 // Pass this as a scene's `beside`.
-pub fn serve() { serve_at(relay_port) }
-
-pub fn serve_at(at: net.Port) {
+pub fn serve(at: net.Port) {
   listener = net.listen("127.0.0.1", at) catch e { panic("can't listen: {e}") }
   while Net.accept(listener) is :ok(connection) {
     serve_session(connection) catch _ {}  // The sender may be killed at any point.

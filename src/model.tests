@@ -1,10 +1,9 @@
 // Compares whole series of runs with a model. The model is written from SPEC.md and NOTES.md, and
 // calls none of the program's code.
-import extra/mbox
-import server/scenarios { CommandResult, read_file, run_command, write_file }
-import ./fake_relay { Answer, FakeRelay, Mail, Mailroom, relay_port }
-import ./main
+import server/scenarios { CommandResult, write_file }
 import ./owners
+import ./fake_relay { Answer, FakeRelay, Mail, Mailroom }
+import ./setup { archived, push, with_tool }
 
 with FakeRelay = Mailroom.new()
 
@@ -269,9 +268,7 @@ fn run_push(step: Push, options: Str = "") -> (CommandResult, List<Mail>) {
     :limited_patch(sections, limit) => ("--patch - --max-patch {limit}", text_of(sections))
   }
 
-  envelope = "--from {step.sender()} --relay localhost:{relay_port}"
-  result = run_command("{step.topic} {envelope} --allow-empty {source} {options}", input: input)
-
+  result = push("{step.topic} --allow-empty {source} {options}", input, from: step.sender())
   (result, copy FakeRelay.mails()[earlier_count..])
 }
 
@@ -342,12 +339,11 @@ fn Model.check_push(edit self, step: Push) {
   expect result.stdout.lines().map(line => Text(line)).sorted() == printed.sorted()
   expect result.exit_code == if is_complete { 0 } else { 1 }
 
-  archive = mbox.parse(read_file(".review-mail/sent.mbox") else "")
-  expect archive.map(entry => entry.bytes.utf8_lossy()).sorted() == @confirmed.sorted()
+  expect archived().sorted() == @confirmed.sorted()
 }
 
 fn check_series(steps: [Push]) {
-  scenarios.run(main.main, autostart: false, beside: fake_relay.serve, () => {
+  with_tool(() => {
     var model = Model {}
     for step in steps { model.check_push(step) }
 
@@ -413,9 +409,9 @@ fn give(groups: [(Source, List<File>)]) -> (Text, Text) {
 
 test "however the files are given, each one is reported once" (groups: List<(Source, List<File>)>)
     with scenarios {
-  scenarios.run(main.main, autostart: false, files: [("OWNERS", "*")], () => {
+  with_tool("*", () => {
     (arguments, input) = give(groups)
-    result = run_command("fix --from me@x.test --allow-empty{arguments}", input: input)
+    result = push("fix --allow-empty{arguments}", input)
     files = Set.of(groups.flat_map(((_, given)) => given)).keys()
     expect result.exit_code == 0
     expect result.stdout.lines().map(line => Text(line)).sorted()

@@ -1,73 +1,31 @@
 // These tests run the real main with --patch.
 import tasks
-import extra/mbox
-import server/scenarios { CommandResult, read_file, remove_file, run_command, write_file }
-import ./fake_relay { FakeRelay, Mail, Mailroom, relay_port }
-import ./main
+import server/scenarios { CommandResult, read_file, remove_file, write_file }
+import ./fake_relay { FakeRelay, Mail, Mailroom }
+import ./samples { edited, renamed }
+import ./setup {
+  archive_file, archived, check_refused, inbox, mailed, push, push_patch, refusal, with_tool,
+}
 
 with FakeRelay = Mailroom.new()
 
-const owners_text = "* ann@x.test\n/db/ bob@x.test\n*.lock\n"
-const archive_file = ".review-mail/sent.mbox"
-const pending_file = ".review-mail/pending.json"
-
-fn with_tool(scene: fn()) {
-  files: [(Str, [u8])] = [("OWNERS", owners_text)]
-  scenarios.run(main.main, autostart: false, files: files, beside: fake_relay.serve, () => scene())
-}
-
-fn push(arguments: Str, input: Str = "") -> CommandResult {
-  run_command("fix --from me@x.test --relay localhost:{relay_port} {arguments}", input: input)
-}
-
-fn push_patch(text: [u8], options: Str = "") -> CommandResult {
-  write_file("fix.diff", text)
-  push("--patch fix.diff {options}")
-}
-
-fn last_mail(name: Str) -> Mail {
-  FakeRelay.mails().last_where(mail => mail.to == "{name}@x.test") else panic("no mail for {name}")
-}
-
-// A section that changes a file's only line.
-fn edited(name: Str, line: Str = "two") -> Text {
-  "diff --git a/{name} b/{name}\nindex 5626abf..f719efd 100644\n--- a/{name}\n+++ b/{name}\n"
-    + "@@ -1 +1 @@\n-one\n+{line}\n"
-}
-
-fn renamed(old_name: Str, new_name: Str) -> Text {
-  "diff --git a/{old_name} b/{new_name}\nsimilarity index 100%\n"
-    + "rename from {old_name}\nrename to {new_name}\n"
-}
+fn last_mail(name: Str) -> Mail { inbox(name).last() else panic("no mail for {name}") }
 
 test "a patch's files are routed as a list of them is, from a file or a pipe" with scenarios {
   with_tool(() => {
     text = edited("z.c") + renamed("db/u.sql", "u.sql") + edited("a.lock") + edited("z.c")
     write_file("fix.diff", text)
-    sized = push("-n --patch {each("fix.diff", "-")}", input: text)
+    sized = push("-n fix --patch {each("fix.diff", "-")}", input: text)
     unsized = sized.stdout.replace(", 279 bytes", "").replace(", 89 bytes", "")
-    expect CommandResult { ..sized, stdout: unsized } == push("-n z.c db/u.sql u.sql a.lock")
-  })
-}
-
-// Mails Ann and Bob, and then reruns with these inputs. That has to be refused, in a dry run too.
-fn check_refused(arguments: Str, text: Str, reason: Str) {
-  with_tool(() => {
-    expect push("a.c db/u.sql").exit_code == 0
-    archived = read_file(archive_file)
-    write_file("fix.diff", text)
-    expect push("{each("", "--dry-run")} {arguments}", input: text)
-      == CommandResult { exit_code: 2, stderr: "review-mail: {reason}\n" }
-    expect FakeRelay.mails().size == 2 and read_file(archive_file) == archived
-    expect read_file(pending_file) is none
+    expect CommandResult { ..sized, stdout: unsized } == push("-n fix z.c db/u.sql u.sql a.lock")
   })
 }
 
 test "a patch is refused with any other way of giving files" with scenarios {
   check_refused(
-    "--patch fix.diff {each("db/u.sql", "--files-from OWNERS", "--patch fix.diff", "--patch -")}",
-    edited("a.c"),
+    "fix --patch fix.diff {each("db/u.sql", "--files-from OWNERS", "--patch fix.diff", "--patch -")}",
     "--patch can't go with a file, --files-from or another --patch",
+    patch: edited("a.c"),
   )
 }
 
@@ -88,15 +46,15 @@ test "a bad patch is refused by its name and a line's number" with scenarios {
     ),
   )
 
-  check_refused("--patch {source}", text, "{name}: {reason}")
+  check_refused("fix --patch {source}", "{name}: {reason}", patch: text)
 }
 
 test "a missing patch is refused" with scenarios {
-  check_refused("--patch none --allow-empty", "", "none: no such file or folder")
+  check_refused("fix --patch none --allow-empty", "none: no such file or folder")
 }
 
 test "an empty patch only releases everyone with --allow-empty" with scenarios {
-  check_refused("--patch -", "", "no files were given (to release everyone, pass --allow-empty)")
+  check_refused("fix --patch -", "no files were given (to release everyone, pass --allow-empty)")
 }
 
 test "an empty patch is a change with no files" with scenarios {
@@ -125,8 +83,7 @@ test "each request has its files' sections, byte for byte, and is archived with 
     expect last_mail("ann").body() == "Please review your files in fix:\n\n  a.c\n  u.sql\n"
     expect last_mail("ann").attachment() == concat([latin, shared, edited("a.c")])
     expect last_mail("bob").attachment() == concat([shared, inside])
-    expect mbox.parse(read_file(archive_file) else "").map(entry => entry.bytes.utf8_lossy())
-      == FakeRelay.mails().map(mail => mail.text)
+    expect archived() == mailed()
   })
 }
 
@@ -157,7 +114,7 @@ test "the limit is 1000000 bytes, unless it's set" with scenarios {
 
 test "the limit is a whole number, and does nothing without a patch" with scenarios {
   with_tool(() => {
-    expect push("-n a.c --max-patch 0") == push("-n a.c")
+    expect push("-n fix a.c --max-patch 0") == push("-n fix a.c")
     result = push_patch(edited("a.c"), "--max-patch={each("-1", "1.5", "1M", "")}")
     expect result.exit_code == 2 and result.stderr.contains("--max-patch")
     expect FakeRelay.mails().is_empty()
@@ -197,9 +154,9 @@ test "a reviewer whose files are all unchanged is still mailed" with scenarios {
 test "every file is new after a request with no attachment" with scenarios {
   with_tool(() => {
     expect push_patch(edited("a.c")).exit_code == 0
-    expect push(each("a.c", "--patch fix.diff --max-patch 0")).exit_code == 0
+    expect push("fix {each("a.c", "--patch fix.diff --max-patch 0")}").exit_code == 0
     expect push_patch(edited("a.c")).exit_code == 0 and listed("ann") == ["a.c (new)"]
-    expect push("a.c").exit_code == 0 and listed("ann") == ["a.c"]
+    expect push("fix a.c").exit_code == 0 and listed("ann") == ["a.c"]
   })
 }
 
@@ -223,8 +180,8 @@ test "a held request counts as the last, and a refused one doesn't" with scenari
     if is_held and each(false, true) { remove_file(archive_file) }
 
     line = if is_held { "a.c (unchanged)" } else { "a.c (changed)" }
-    expect push("-n --patch fix.diff").stdout.ends_with("  {line}\n")
-    expect push("--patch fix.diff").exit_code == 0 and listed("ann") == [line]
+    expect push("-n fix --patch fix.diff").stdout.ends_with("  {line}\n")
+    expect push("fix --patch fix.diff").exit_code == 0 and listed("ann") == [line]
   })
 }
 
@@ -237,14 +194,12 @@ test "a damaged attachment only stops a run that has to compare with it" with sc
       each(whole.replace("ZGlmZ", "Z!lmZ"), whole.replace("ZGlmZ", "AAAAA"), Text(before_end))
     write_file(archive_file, damaged)
 
-    expect push("--patch fix.diff {each("", "-n")}") == CommandResult {
-      exit_code: 2,
-      stderr: "review-mail: in the archive, the last request to ann@x.test has a damaged attachment\n",
-    }
+    expect push("fix --patch fix.diff {each("", "-n")}")
+      == refusal("in the archive, the last request to ann@x.test has a damaged attachment")
 
     expect FakeRelay.mails().size == 1 and read_file(archive_file) == damaged
     expect push_patch(edited("db/u.sql"), "-n").stdout.ends_with("release: ann@x.test\n")
-    expect push("a.c").exit_code == 0 and push_patch(edited("a.c")).exit_code == 0
+    expect push("fix a.c").exit_code == 0 and push_patch(edited("a.c")).exit_code == 0
   })
 }
 
@@ -267,7 +222,7 @@ test "of two runs at once, the second is marked against the first" with scenario
   with_tool(() => {
     expect push_patch(edited("a.c")).exit_code == 0
     text = edited("a.c", "three")
-    results = simulate(only: [], () => tasks.map_index(2, _ => push("--patch -", input: text)))
+    results = simulate(only: [], () => tasks.map_index(2, _ => push("fix --patch -", input: text)))
     expect results.all(result => result.exit_code == 0) and FakeRelay.mails().size == 3
     check_marks_in_mailbox()
   })
@@ -276,8 +231,8 @@ test "of two runs at once, the second is marked against the first" with scenario
 test "whatever fails, a mark is true of the request before it" with scenarios {
   with_tool(() => {
     expect push_patch(edited("a.c")).exit_code == 0
-    _ = simulate(() => push("--patch -", input: edited("a.c", "three")))
-    expect push("--patch -", input: edited("a.c")).exit_code == 0
+    _ = simulate(() => push("fix --patch -", input: edited("a.c", "three")))
+    expect push("fix --patch -", input: edited("a.c")).exit_code == 0
     check_marks_in_mailbox()
   })
 }

@@ -1,41 +1,28 @@
 // These tests run the real main against each answer that a relay can give.
-import extra/mbox
-import server/scenarios {
-  CommandResult, read_file, run_command, set_certificate_problem, set_disk_fault,
-}
-import ./fake_relay { Answer, FakeRelay, Mailroom, relay_port }
-import ./main
+import server/scenarios { CommandResult, read_file, set_certificate_problem, set_disk_fault }
+import ./fake_relay { Answer, FakeRelay, Mailroom }
+import ./setup { archived, mailed, pending_file, push, with_tool }
 
 with FakeRelay = Mailroom.new()
 
-fn with_relay(scene: fn()) {
-  files: [(Str, [u8])] = [("OWNERS", "* ann@x.test bob@x.test cy@x.test")]
-  scenarios.run(main.main, autostart: false, files: files, beside: fake_relay.serve, scene)
-}
-
-fn push() -> CommandResult {
-  run_command("--from me@x.test --relay localhost:{relay_port} fix a")
-}
+// Ann, Bob and Cy each own one of these, and are mailed in that order.
+const three_requests = "fix a.c db/a a.md"
 
 fn recipients() -> List<Text> { FakeRelay.mails().map(mail => mail.to) }
 
-fn archived() -> List<Text> {
-  mbox.parse(read_file(".review-mail/sent.mbox") else "").map(entry => entry.bytes.utf8_lossy())
-}
-
 test "a reviewer who's refused is reported, and the others get their mail" with scenarios {
-  with_relay(() => {
+  with_tool(() => {
     is_early = each(true, false)
     FakeRelay.set_answer("bob@x.test", if is_early { :refuse_recipient } else { :refuse_message })
     reply = if is_early { "550 no such user" } else { "554 looks like spam" }
-    expect push() == CommandResult {
+    expect push(three_requests) == CommandResult {
       exit_code: 1,
       stdout: "request: ann@x.test (1 file)\nrequest: cy@x.test (1 file)\n",
       stderr: "review-mail: request to bob@x.test: the relay answered {reply}\n",
     }
 
     expect recipients() == ["ann@x.test", "cy@x.test"]
-    expect archived() == FakeRelay.mails().map(mail => mail.text)
+    expect archived() == mailed()
   })
 }
 
@@ -48,42 +35,42 @@ test "wherever the relay cuts a new message short, nothing is held, and the othe
     (Answer.refuse_at_body, "the relay answered 552 message too big"),
   )
 
-  with_relay(() => {
+  with_tool(() => {
     FakeRelay.set_answer("bob@x.test", answer)
-    expect push() == CommandResult {
+    expect push(three_requests) == CommandResult {
       exit_code: 1,
       stdout: "request: ann@x.test (1 file)\nrequest: cy@x.test (1 file)\n",
       stderr: "review-mail: request to bob@x.test: {reason}\n",
     }
 
-    expect read_file(".review-mail/pending.json") is none
-    expect archived() == FakeRelay.mails().map(mail => mail.text)
+    expect read_file(pending_file) is none
+    expect archived() == mailed()
   })
 }
 
 test "a held message stays held if the relay cuts its repeat short" with scenarios {
-  with_relay(() => {
+  with_tool(() => {
     FakeRelay.set_answer("ann@x.test", :hang_up)
-    expect push().exit_code == 1
-    held = read_file(".review-mail/pending.json") else panic("a message is held")
+    expect push(three_requests).exit_code == 1
+    held = read_file(pending_file) else panic("a message is held")
 
     FakeRelay.set_answer("ann@x.test", each(:drop_at_envelope, :drop_at_body, :refuse_at_body))
-    expect push().exit_code == 1 and recipients() == ["ann@x.test"]
-    expect read_file(".review-mail/pending.json") == held
+    expect push(three_requests).exit_code == 1 and recipients() == ["ann@x.test"]
+    expect read_file(pending_file) == held
   })
 }
 
 test "a refused message isn't left held, even if it's the run's last" with scenarios {
-  with_relay(() => {
+  with_tool(() => {
     FakeRelay.set_answer("cy@x.test", :refuse_message)
-    expect push().exit_code == 1 and read_file(".review-mail/pending.json") is none
+    expect push(three_requests).exit_code == 1 and read_file(pending_file) is none
   })
 }
 
 test "a relay that refuses the session is only tried once" with scenarios {
-  with_relay(() => {
+  with_tool(() => {
     FakeRelay.set_answer("ann@x.test", :refuse_session)
-    expect push() == CommandResult {
+    expect push(three_requests) == CommandResult {
       exit_code: 1,
       stderr: """
         review-mail: request to ann@x.test: the relay answered 421 try again later
@@ -96,25 +83,25 @@ test "a relay that refuses the session is only tried once" with scenarios {
 }
 
 test "any answer but a confirmation or a refusal leaves the message held" with scenarios {
-  with_relay(() => {
+  with_tool(() => {
     FakeRelay.set_answer("bob@x.test", each(:lose_message, :hang_up, :garble))
-    result = push()
+    result = push(three_requests)
     expect result.exit_code == 1 and result.stdout == "request: ann@x.test (1 file)\n"
     expect result.stderr.contains("it may have arrived")
     expect result.stderr.ends_with("request to cy@x.test: not tried\n")
     expect archived().size == 1
 
     FakeRelay.set_answer("bob@x.test", :accept)
-    expect push().stdout.starts_with("resent: bob@x.test\n")
-    expect archived() == Set.of(FakeRelay.mails().map(mail => mail.text)).keys()
+    expect push(three_requests).stdout.starts_with("resent: bob@x.test\n")
+    expect archived() == Set.of(mailed()).keys()
   })
 }
 
 test "if the disk is full, everyone who wasn't mailed is named" with scenarios {
-  with_relay(() => {
-    expect push().exit_code == 0
+  with_tool(() => {
+    expect push(three_requests).exit_code == 0
     set_disk_fault(:full)
-    result = push()
+    result = push(three_requests)
     expect result.exit_code == 1 and result.stdout == "" and recipients().size == 3
     expect result.stderr.starts_with("review-mail: request to ann@x.test: ")
     expect result.stderr.lines()[1..] == [
@@ -125,15 +112,15 @@ test "if the disk is full, everyone who wasn't mailed is named" with scenarios {
 }
 
 test "whatever the disk does, a run says what became of each message" with scenarios {
-  with_relay(() => {
+  with_tool(() => {
     if each(false, true) {
       FakeRelay.set_answer("ann@x.test", :lose_message)
-      expect push().exit_code == 1
+      expect push(three_requests).exit_code == 1
       FakeRelay.set_answer("ann@x.test", :accept)
     }
 
     FakeRelay.set_answer("bob@x.test", each(:accept, :refuse_message))
-    result = simulate(except: [:crash, :power_loss], () => push())
+    result = simulate(except: [:crash, :power_loss], () => push(three_requests))
     if result.exit_code == 2 {
       expect recipients().is_empty() and result.stdout == ""
       return
@@ -153,22 +140,13 @@ test "whatever the disk does, a run says what became of each message" with scena
 
 // A scene only checks the certificate, and test/implicit_tls.py makes a real handshake.
 test "on port 465, mail only goes to a relay whose certificate is trusted" with scenarios {
-  files: [(Str, [u8])] = [("OWNERS", "* ann@x.test")]
-  scenarios.run(
-    main.main,
-    autostart: false,
-    files: files,
-    beside: () => fake_relay.serve_at(465),
-    () => {
-      command = "--from me@x.test --relay localhost:465 fix a"
-      set_certificate_problem("server", :chain)
-      result = run_command(command)
-      expect result.exit_code == 1
-        and result.stderr.contains("TLS failed")
-        and recipients().is_empty()
+  with_tool(port: 465, () => {
+    command = "fix a --relay localhost:465"
+    set_certificate_problem("server", :chain)
+    result = push(command)
+    expect result.exit_code == 1 and result.stderr.contains("TLS failed") and mailed().is_empty()
 
-      set_certificate_problem("server", none)
-      expect run_command(command).exit_code == 0 and recipients() == ["ann@x.test"]
-    },
-  )
+    set_certificate_problem("server", none)
+    expect push(command).exit_code == 0 and recipients() == ["ann@x.test"]
+  })
 }

@@ -1,43 +1,16 @@
 // These tests make the typing slips that could release a reviewer for good.
-import server/scenarios { CommandResult, read_file, run_command, write_file }
-import ./fake_relay { FakeRelay, Mailroom, relay_port }
-import ./main
+import server/scenarios { CommandResult, run_command, write_file }
+import ./fake_relay { FakeRelay, Mailroom }
+import ./setup { archive_file, check_refused, pending_file, push, refusal, with_tool }
 
 with FakeRelay = Mailroom.new()
-
-const owners_text = "* ann@x.test\n/db/ bob@x.test\n"
-const both_files = "a.c db/u.sql"
-const archive_file = ".review-mail/sent.mbox"
-const pending_file = ".review-mail/pending.json"
-
-fn with_owners(text: Str, scene: fn()) {
-  files: [(Str, [u8])] = [("OWNERS", text)]
-  scenarios.run(main.main, autostart: false, files: files, beside: fake_relay.serve, () => scene())
-}
-
-fn push(arguments: Str) -> CommandResult {
-  run_command("fix --from me@x.test --relay localhost:{relay_port} {arguments}")
-}
-
-// Mails Ann and Bob, and then reruns with these inputs. That has to be refused, in a dry run too.
-fn check_refused(owners: Str, arguments: Str, reason: Str) {
-  with_owners(owners_text, () => {
-    expect push(both_files).exit_code == 0
-    archived = read_file(archive_file)
-    write_file("OWNERS", owners)
-    expect push("{each("", "--dry-run")} {arguments}")
-      == CommandResult { exit_code: 2, stderr: "review-mail: {reason}\n" }
-    expect FakeRelay.mails().size == 2 and read_file(archive_file) == archived
-    expect read_file(pending_file) is none
-  })
-}
 
 test "a pattern that no file can match is refused" with scenarios {
   pattern = each("./db/", "/db/.", "/db//", "/", "../db/")
   check_refused(
-    "* ann@x.test\n{pattern} bob@x.test\n",
-    both_files,
+    "fix a.c db/u.sql",
     "OWNERS: line 2: no file can match {pattern} (a name can't be empty, . or ..)",
+    owners: "* ann@x.test\n{pattern} bob@x.test\n",
   )
 }
 
@@ -49,23 +22,23 @@ test "an address that would be taken as a pattern is refused" with scenarios {
   )
 
   check_refused(
-    "* ann@x.test\n{lines}\n",
-    both_files,
+    "fix a.c db/u.sql",
     "OWNERS: {place} is read as a pattern, not a reviewer, so write its @ as \\@",
+    owners: "* ann@x.test\n{lines}\n",
   )
 }
 
 test "an owners file with no patterns is refused, even with --allow-empty" with scenarios {
   check_refused(
-    each("", "# Who reviews what\n\n"),
-    each(both_files, "--allow-empty {both_files}", "--allow-empty"),
+    "fix {each("a.c db/u.sql", "--allow-empty a.c db/u.sql", "--allow-empty")}",
     "OWNERS: it has no patterns",
+    owners: each("", "# Who reviews what\n\n"),
   )
 }
 
 test "an owners file whose patterns name nobody is valid" with scenarios {
-  with_owners("*\n", () => {
-    expect push("a.c") == CommandResult { stdout: "unowned: a.c\n" }
+  with_tool("*\n", () => {
+    expect push("fix a.c") == CommandResult { stdout: "unowned: a.c\n" }
   })
 }
 
@@ -79,15 +52,14 @@ test "an argument that isn't one file's name is refused" with scenarios {
   )
 
   check_refused(
-    owners_text,
-    "a.c '{argument}'",
+    "fix a.c '{argument}'",
     "{shown} isn't the path of a file from the top of the project",
   )
 }
 
 test "an argument in git's quotes is the file that it names" with scenarios {
-  with_owners(owners_text, () => {
-    expect push(`-n a.c '"db/caf\303\251.sql"' db/café.sql`) == CommandResult {
+  with_tool(() => {
+    expect push(`-n fix a.c '"db/caf\303\251.sql"' db/café.sql`) == CommandResult {
       stdout: """
         would send request: ann@x.test (1 file)
           a.c
@@ -100,8 +72,8 @@ test "an argument in git's quotes is the file that it names" with scenarios {
 }
 
 test "a ? or a set matches one byte of a name that isn't UTF-8" with scenarios {
-  with_owners("* ann@x.test\ncaf?.c bob@x.test\ncaf??.c cy@x.test\ncaf????.c dee@x.test\n", () => {
-    expect push(`-n '"caf\351.c"' café.c '"caf\351\350.c"' cafe.c`) == CommandResult {
+  with_tool("* ann@x.test\ncaf?.c bob@x.test\ncaf??.c cy@x.test\ncaf????.c dee@x.test\n", () => {
+    expect push(`-n fix '"caf\351.c"' café.c '"caf\351\350.c"' cafe.c`) == CommandResult {
       stdout: """
         would send request: bob@x.test (2 files)
           "caf\\351.c"
@@ -116,9 +88,9 @@ test "a ? or a set matches one byte of a name that isn't UTF-8" with scenarios {
 }
 
 test "a folder whose name isn't UTF-8 keeps its reviewer" with scenarios {
-  with_owners("* ann@x.test\n/d[!x]/ bob@x.test\nd[a-z].c cy@x.test\n", () => {
-    expect push("da/a.c").stdout == "request: bob@x.test (1 file)\n"
-    expect push(`-n '"d\351/a.c"' '"d\351.c"'`) == CommandResult {
+  with_tool("* ann@x.test\n/d[!x]/ bob@x.test\nd[a-z].c cy@x.test\n", () => {
+    expect push("fix da/a.c").stdout == "request: bob@x.test (1 file)\n"
+    expect push(`-n fix '"d\351/a.c"' '"d\351.c"'`) == CommandResult {
       stdout: """
         would send request: bob@x.test (1 file)
           "d\\351/a.c"
@@ -136,19 +108,17 @@ fn each_piece() -> Str {
 
 test "a short name has the same effect as an argument and in a list" with scenarios {
   name = List.filled_by(each(1..=3), _ => each_piece()).join("")
-  with_owners(owners_text, () => {
+  with_tool(() => {
     write_file("list", "a.c\n{name}\n")
-    expect push("-n a.c '{name}'") == push("-n --files-from list")
+    expect push("-n fix a.c '{name}'") == push("-n fix --files-from list")
   })
 }
 
 test "half of a login is refused, in a dry run too" with scenarios {
-  with_owners(owners_text, () => {
+  with_tool(() => {
     variable = each("REVIEW_MAIL_USER", "REVIEW_MAIL_PASSWORD")
-    expect run_command("{variable}=me fix a.c --from me@x.test {each("", "-n")}") == CommandResult {
-      exit_code: 2,
-      stderr: "review-mail: a login needs REVIEW_MAIL_USER and REVIEW_MAIL_PASSWORD\n",
-    }
+    expect run_command("{variable}=me fix a.c --from me@x.test {each("", "-n")}")
+      == refusal("a login needs REVIEW_MAIL_USER and REVIEW_MAIL_PASSWORD")
   })
 }
 
@@ -160,8 +130,8 @@ test "patterns that only look like slips are valid" with scenarios {
     ..data ann@x.test
     """
 
-  with_owners(owners, () => {
-    expect push("-n img/logo@2x.png .github/ci.yml k/..data icon@3x.png") == CommandResult {
+  with_tool(owners, () => {
+    expect push("-n fix img/logo@2x.png .github/ci.yml k/..data icon@3x.png") == CommandResult {
       stdout: """
         unowned: icon@3x.png
         would send request: bob@x.test (1 file)
@@ -199,7 +169,7 @@ fn old_request(to: Str, id: Str, file: Str) -> Text {
 
 test "a dry run shows a message that an older build left held, and counts it as sent"
     with scenarios {
-  with_owners(owners_text + "*.lock\n", () => {
+  with_tool(() => {
     sent = old_request("ann@x.test", "17da4fe6-9ef4-4dfd-a9a3-e5d1ef3bd91c", "a.c")
     held = old_request("bob@x.test", "4a689627-caba-4624-aac3-bd307aedbb4e", "db/u.sql")
     write_file(archive_file, "From me@x.test Thu Jan  7 12:58:08 2027\n{sent}\n")
@@ -211,7 +181,7 @@ test "a dry run shows a message that an older build left held, and counts it as 
         + `"}, "offset": 398, "is_confirmed": false}`,
     )
 
-    expect push("-n a.c deps.lock") == CommandResult {
+    expect push("-n fix a.c deps.lock") == CommandResult {
       stdout: """
         unowned: deps.lock
         would resend: bob@x.test
