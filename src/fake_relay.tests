@@ -1,7 +1,8 @@
 // An SMTP relay for scenes. Unlike a scene's own, it can answer each recipient differently, and can
-// refuse a message after reading it.
+// refuse a message after reading it. A simulation cuts, stalls and loses its connections too.
 import net
 import streams
+import tasks
 import extra/mime
 
 // What the relay does with a message. Only after `accept` does it tell the sender that it took it.
@@ -15,6 +16,7 @@ pub table Answer   | is_delivered: Bool {
   drop_at_body     | false
   refuse_at_body   | false
   refuse_message   | false
+  defer_message    | false
   lose_message     | false
   hang_up          | true
   garble           | true
@@ -30,6 +32,12 @@ pub fn Mail.body(self) -> Text {
   root.body_parts("text/plain").map(part => part.text_lossy()).join("")
 }
 
+pub fn Mail.listed_files(self) -> List<Text> {
+  @body().lines().filter_map(line => line.strip_prefix("  ").map(name => Text(name)))
+}
+
+pub fn Mail.is_release(self) -> Bool { @body().contains("you're released") }
+
 // Returns the contents of review.patch, which is the only attachment that a message may have.
 pub fn Mail.attachment(self) -> List<u8>? {
   (root, problems) = mime.parse(@text, mime.Limits {})
@@ -41,24 +49,41 @@ pub fn Mail.attachment(self) -> List<u8>? {
   file.decoded_body_strict()
 }
 
-pub type Mailroom { answers: Map<Text, Answer> = Map(), delivered: List<Mail> = [] }
+// `delay` is how long the relay takes to answer a message's end.
+pub type Mailroom {
+  answers: Map<Text, Answer> = Map(),
+  usual_answer: Answer = :accept,
+  delay: Duration = 0s,
+  delivered: List<Mail> = [],
+}
 
 pub fn Mailroom.new() -> Mailroom { Mailroom {} }
 pub fn Mailroom.set_answer(edit self, to: Str, answer: Answer) { @answers[to] = answer }
+pub fn Mailroom.set_usual_answer(edit self, answer: Answer) { @usual_answer = answer }
+pub fn Mailroom.set_delay(edit self, delay: Duration) { @delay = delay }
+pub fn Mailroom.current_delay(self) -> Duration { @delay }
 
 // A session is refused before it names a recipient, so that answer goes for everyone.
 pub fn Mailroom.answer(self, to: Str) -> Answer {
   if @answers.values().has(:refuse_session) {
     :refuse_session
   } else {
-    @answers.get(to) else :accept
+    @answers.get(to) else @usual_answer
   }
 }
 
 pub fn Mailroom.deliver(edit self, take mail: Mail) { @delivered.push(mail) }
 pub fn Mailroom.mails(self) -> List<Mail> { @delivered }
 
-pub shared port FakeRelay = Mailroom { set_answer, answer, deliver, mails }
+pub shared port FakeRelay = Mailroom {
+  set_answer,
+  set_usual_answer,
+  answer,
+  set_delay,
+  current_delay,
+  deliver,
+  mails,
+}
 
 pub const relay_port: net.Port = 2525
 
@@ -97,9 +122,14 @@ fn serve_session(connection: net.Conn) {
 
   text = read_message(connection, edit lines) else return
   if answer.is_delivered { FakeRelay.deliver(Mail { sender, to, text }) }
+  if FakeRelay.current_delay() > 0s { _ = tasks.sleep(FakeRelay.current_delay()) }
   match answer {
-    :accept => connection.add("250 queued\r\n")
+    :accept => {
+      connection.add("250 queued\r\n")
+      if connection.next_line(edit lines) { connection.add("221 bye\r\n") }
+    }
     :refuse_message => connection.add("554 looks like spam\r\n")
+    :defer_message => connection.add("451 try again later\r\n")
     :garble => connection.add("what?\r\n")
     else => {}
   }

@@ -3,6 +3,7 @@
 import sim
 import server/scenarios { main_host, remove_file, write_file }
 import ./fake_relay { FakeRelay, Mailroom }
+import ./samples { reply_entry }
 import ./setup { archive_file, archive_text, archived, push, with_tool }
 
 with FakeRelay = Mailroom.new()
@@ -22,8 +23,7 @@ type Edit = add_reply | mark_as_read | replace_file
 fn Edit.apply(self) {
   text = archive_text()
   match self {
-    :add_reply =>
-      write_file(archive_file, text + "From ann@x.test Thu Jan  7 08:00:00 2027\n\nOK\n\n")
+    :add_reply => write_file(archive_file, text + reply_entry)
     :mark_as_read => write_file(archive_file, text.replace("\nSubject:", "\nStatus: RO\nSubject:"))
     :replace_file => {
       remove_file(archive_file)

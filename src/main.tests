@@ -1,71 +1,20 @@
 // These tests run the real main on a simulated machine, with a fake relay.
 import tasks
-import extra/mbox
-import extra/mime
 import server/scenarios {
-  power_loss, read_file, Checkpoint, CommandResult, OutgoingCall, checkpoint, mail_relay_address,
-  main_host, read_file_bytes, remove_file, run_command, set_disk_fault, set_peer, write_file,
+  CommandResult, main_host, power_loss, read_file, read_file_bytes, remove_file, run_command,
+  set_disk_fault, write_file,
+}
+import ./fake_relay { Answer, FakeRelay, Mail, Mailroom }
+import ./samples { reply, reply_entry }
+import ./setup {
+  archive_file, archive_text, archived, check_thread, inbox, mailbox, mailed, mailed_once, no_relay,
+  pending_file, push, push_unconfirmed, refusal, with_tool,
 }
 
-const archive_file = ".review-mail/sent.mbox"
-const pending_file = ".review-mail/pending.json"
-
-const owners_text = """
-  *.c   ann@x.test
-  db/   bob@x.test cy@x.test
-  *.sql cy@x.test
-  """
-
-// The scene's argument gives the mail that has arrived since it began.
-fn with_tool(scene: fn(Checkpoint)) {
-  _ = mail_relay_address("smtp")
-  scenarios.run(main, autostart: false, files: [("OWNERS", owners_text)], () => scene(checkpoint()))
-}
-
-fn push(arguments: Str, input: Str = "") -> CommandResult {
-  run_command("--from me@x.test --relay {mail_relay_address("smtp")} {arguments}", input: input)
-}
-
-fn inbox(since: Checkpoint, name: Str) -> List<OutgoingCall> {
-  since.outgoing_calls("MAIL {name}@x.test")
-}
-
-fn listed_files(mail: OutgoingCall) -> List<Text> {
-  mail.body.lines().filter_map(line => line.strip_prefix("  ").map(name => Text(name)))
-}
-
-fn is_release(mail: OutgoingCall) -> Bool { mail.body.contains("you're released") }
-
-fn replied_to(mail: OutgoingCall) -> Text? {
-  if mail.contains("In-Reply-To") { mail.header("in-reply-to") } else { none }
-}
-
-// Checks that the first message starts a thread, and that all the others are replies to it.
-fn check_thread(mails: [OutgoingCall]) {
-  first = mails.first() else return
-  expect replied_to(first) is none and not is_release(first)
-  for mail in mails[1..] {
-    expect mail.header("in-reply-to") == first.header("message-id")
-    expect mail.header("references") == first.header("message-id")
-  }
-}
-
-fn archived_ids() -> List<Text> {
-  mbox.parse(read_file(archive_file) else "").map(message => {
-    mime.Headers.parse(message.bytes).get_text("message-id") else panic("each message has an id")
-  })
-}
-
-fn mailed_ids(since: Checkpoint) -> List<Text> {
-  since.outgoing_calls("MAIL").map(mail => mail.header("message-id"))
-}
-
-fn refusal(message: Str) -> CommandResult {
-  CommandResult { exit_code: 2, stderr: "review-mail: {message}\n" }
-}
+with FakeRelay = Mailroom.new()
 
 test "each owner gets one message with just their files, and the rest are reported" with scenarios {
-  with_tool(since => {
+  with_tool("*.c ann@x.test\ndb/ bob@x.test cy@x.test\n*.sql cy@x.test\n", () => {
     expect push("fix a.c db/b.c db/c.sql d.txt") == CommandResult {
       stdout: """
         unowned: d.txt
@@ -76,32 +25,32 @@ test "each owner gets one message with just their files, and the rest are report
         """,
     }
 
-    expect inbox(since, "ann").map(listed_files) == [["a.c"]]
-    expect inbox(since, "bob").map(listed_files) == [["db/b.c"]]
-    expect inbox(since, "cy").map(listed_files) == [["db/b.c", "db/c.sql"]]
-    expect since.outgoing_calls("MAIL").size == 3
+    expect inbox("ann").map(Mail.listed_files) == [["a.c"]]
+    expect inbox("bob").map(Mail.listed_files) == [["db/b.c"]]
+    expect inbox("cy").map(Mail.listed_files) == [["db/b.c", "db/c.sql"]]
+    expect mailed().size == 3
   })
 }
 
 test "files can come from a list too, and one that's given twice is listed once" with scenarios {
-  with_tool(since => {
+  with_tool(() => {
     write_file("list", "./a.c\nb.c\n")
     expect push("fix a.c --files-from {each("list", "-")}", input: "./a.c\nb.c\n").exit_code == 0
-    expect inbox(since, "ann").map(listed_files) == [["a.c", "b.c"]]
+    expect inbox("ann").map(Mail.listed_files) == [["a.c", "b.c"]]
   })
 }
 
 test "every list is read, so an earlier one's reviewers aren't released" with scenarios {
-  with_tool(_ => {
-    expect push("fix a.c b.sql").exit_code == 0
-    write_file("staged", "b.sql\n")
+  with_tool(() => {
+    expect push("fix a.c b.md").exit_code == 0
+    write_file("staged", "b.md\n")
     expect push("fix --files-from staged --files-from -", input: "a.c\n")
       == CommandResult { stdout: "request: cy@x.test (1 file)\nrequest: ann@x.test (1 file)\n" }
   })
 }
 
 test "nothing is sent if any input is wrong" with scenarios {
-  with_tool(since => {
+  with_tool(() => {
     write_file("bad", "* ann@x.test\n*.c bob\n")
     expect push("fix a.c --owners bad") == refusal(`bad: line 2: bob isn't a mail address`)
     expect push("fix a.c --owners none") == refusal("none: no such file or folder")
@@ -114,12 +63,12 @@ test "nothing is sent if any input is wrong" with scenarios {
     expect push("fix a.c --archive OWNERS").exit_code == 2
     expect push("fix a.c --files-from none").exit_code == 2
     expect push("'' a.c").exit_code == 2
-    expect since.outgoing_calls("MAIL").is_empty()
+    expect mailed().is_empty()
   })
 }
 
 test "the help says that - is only input, and that only a list can be repeated" with scenarios {
-  with_tool(_ => {
+  with_tool(() => {
     result = run_command(each("--help", "-h", "fix a.c --help"))
     expect result.exit_code == 0 and result.stdout.starts_with("usage: review-mail ")
     expect result.stdout.lines()
@@ -132,244 +81,223 @@ test "the help says that - is only input, and that only a list can be repeated" 
 }
 
 test "a name that begins with a byte-order mark isn't taken for the name after it" with scenarios {
-  with_tool(since => {
-    expect push("fix b.sql").exit_code == 0
+  with_tool(() => {
+    expect push("fix b.md").exit_code == 0
     expect push("\u{feff}fix a.c").exit_code == 2
-    expect push("fix b.sql") == CommandResult { stdout: "request: cy@x.test (1 file)\n" }
-    expect inbox(since, "ann").is_empty()
+    expect push("fix b.md") == CommandResult { stdout: "request: cy@x.test (1 file)\n" }
+    expect inbox("ann").is_empty()
   })
 }
 
 test "a relay that's down is reported, with everyone who wasn't mailed" with scenarios {
-  with_tool(_ => {
-    set_peer("smtp", :down)
-    result = push("fix a.c b.sql d.txt")
-    expect result.exit_code == 1 and result.stdout == "unowned: d.txt\n"
+  with_tool(() => {
+    result = push("fix a.c b.md d.lock {no_relay}")
+    expect result.exit_code == 1 and result.stdout == "unowned: d.lock\n"
     expect result.stderr.starts_with("review-mail: request to ann@x.test: ")
     expect result.stderr.ends_with("review-mail: request to cy@x.test: not tried\n")
   })
 }
 
 test "after a refusal, the other reviewers are still tried" with scenarios {
-  with_tool(_ => {
-    set_peer("smtp", :status(550))
-    result = push("fix a.c b.sql")
+  with_tool(() => {
+    FakeRelay.set_usual_answer(:refuse_message)
+    result = push("fix a.c b.md")
     expect result.exit_code == 1 and result.stdout == ""
-    expect result.stderr.lines().map(line => line.contains("550")) == [true, true]
-    expect archived_ids().is_empty()
+    expect result.stderr.lines().map(line => line.contains("554")) == [true, true]
+    expect archived().is_empty()
   })
 }
 
 test "reruns continue each thread, and a dropped reviewer is released for good" with scenarios {
-  with_tool(since => {
-    expect push("fix a.c b.sql").exit_code == 0
+  with_tool(() => {
+    expect push("fix a.c b.md").exit_code == 0
     expect push("fix a.c c.c")
       == CommandResult { stdout: "request: ann@x.test (2 files)\nrelease: cy@x.test\n" }
     expect push("fix c.c") == CommandResult { stdout: "request: ann@x.test (1 file)\n" }
-    expect push("fix c.c b.sql") == CommandResult {
-      stdout: "unowned: b.sql (already released: cy@x.test)\nrequest: ann@x.test (1 file)\n",
+    expect push("fix c.c b.md") == CommandResult {
+      stdout: "unowned: b.md (already released: cy@x.test)\nrequest: ann@x.test (1 file)\n",
     }
 
-    expect inbox(since, "ann").map(listed_files) == [["a.c"], ["a.c", "c.c"], ["c.c"], ["c.c"]]
-    expect inbox(since, "cy").map(is_release) == [false, true]
-    for name in ["ann", "cy"] { check_thread(inbox(since, name)) }
-    expect archived_ids() == mailed_ids(since)
+    expect inbox("ann").map(Mail.listed_files) == [["a.c"], ["a.c", "c.c"], ["c.c"], ["c.c"]]
+    expect inbox("cy").map(Mail.is_release) == [false, true]
+    for name in ["ann", "cy"] { check_thread(inbox(name)) }
+    expect archived() == mailed()
   })
 }
 
 test "a change to the owners file can drop a reviewer, but a new spelling can't" with scenarios {
-  with_tool(_ => {
-    expect push("fix a.c b.sql").exit_code == 0
+  with_tool(() => {
+    expect push("fix a.c b.md").exit_code == 0
     write_file("OWNERS", "* Ann@X.test")
-    expect push("fix a.c b.sql").stdout == "request: ann@x.test (2 files)\nrelease: cy@x.test\n"
+    expect push("fix a.c b.md").stdout == "request: ann@x.test (2 files)\nrelease: cy@x.test\n"
   })
 }
 
 test "a release that the relay refused is sent by the next run" with scenarios {
-  with_tool(since => {
+  with_tool(() => {
     expect push("fix a.c").exit_code == 0
-    set_peer("smtp", each(:down, :status(451), :status(550)))
-    expect push("fix --allow-empty").exit_code == 1
-    set_peer("smtp", :ok)
+    (answer, options) =
+      each((Answer.accept, no_relay), (Answer.defer_message, ""), (Answer.refuse_message, ""))
+    FakeRelay.set_usual_answer(answer)
+    expect push("fix --allow-empty {options}").exit_code == 1
+    FakeRelay.set_usual_answer(:accept)
     expect push("fix --allow-empty") == CommandResult { stdout: "release: ann@x.test\n" }
-    expect archived_ids()
-      == [inbox(since, "ann")[0].header("message-id"), mailed_ids(since).last() else ""]
+    expect inbox("ann").map(Mail.is_release) == [false, true] and archived() == mailed()
   })
 }
 
 test "two runs at once start one thread, and send one release" with scenarios {
-  with_tool(since => {
-    expect push("fix b.sql").exit_code == 0
+  with_tool(() => {
+    expect push("fix b.md").exit_code == 0
     results = simulate(only: [], () => tasks.map_index(2, _ => push("fix a.c")))
     expect results.all(result => result.exit_code == 0)
-    expect inbox(since, "ann").size == 2 and inbox(since, "cy").map(is_release) == [false, true]
-    check_thread(inbox(since, "ann"))
-    expect archived_ids() == mailed_ids(since)
+    expect inbox("ann").size == 2 and inbox("cy").map(Mail.is_release) == [false, true]
+    check_thread(inbox("ann"))
+    expect archived() == mailed()
   })
 }
 
 test "a run waits for one that's sending, even if sent.mbox has been replaced" with scenarios {
-  with_tool(since => {
+  with_tool(() => {
     expect push("fix a.c").exit_code == 0
-    archived = read_file(archive_file) else panic("it has been archived")
-    set_peer("smtp", :slow(10s))
+    before = read_file(archive_file) else panic("it has been archived")
+    FakeRelay.set_delay(10s)
     _ = tasks.all(
       () => push("fix --allow-empty"),
       () => {
         _ = tasks.sleep(1s)
         remove_file(archive_file)
-        write_file(archive_file, archived)
+        write_file(archive_file, before)
         expect push("fix --allow-empty").exit_code == 0
       },
     )
 
-    expect inbox(since, "ann").map(is_release) == [false, true]
-    expect archived_ids() == mailed_ids(since)
+    expect inbox("ann").map(Mail.is_release) == [false, true]
+    expect archived() == mailed()
   })
 }
 
 test "other mail in the archive is kept, even with no final line ending" with scenarios {
-  with_tool(since => {
-    reply = "From ann@x.test Thu Jan  7 08:00:00 2027\nMessage-ID: <reply@x.test>\n\nFine"
-    write_file(archive_file, reply)
+  with_tool(() => {
+    write_file(archive_file, reply_entry.trim_end())
     for _ in 0..2 { expect push("fix a.c").exit_code == 0 }
-    check_thread(inbox(since, "ann"))
-    expect archived_ids() == ["<reply@x.test>"] + mailed_ids(since)
-    expect read_file(archive_file) is some(text) and text.starts_with(reply)
+    check_thread(inbox("ann"))
+    expect archived() == [Text(reply)] + mailed()
+    expect archive_text().starts_with(reply_entry.trim_end())
   })
 }
 
 test "an archive that can't be understood stops the run, and is left alone" with scenarios {
-  with_tool(since => {
+  with_tool(() => {
     text = each("a list\n", "From me@x.test Thu Jan  7 08:00:00 2027\nX-Review-Change: fix\n\n")
     write_file(archive_file, text)
     result = push("fix a.c")
     expect result.exit_code == 2 and result.stderr.starts_with("review-mail: {archive_file}: ")
-    expect mailed_ids(since).is_empty() and read_file(archive_file) == text
+    expect mailed().is_empty() and read_file(archive_file) == text
   })
 }
 
-// What a mailbox shows, which is one copy of each Message-ID. Any repeat has to be identical.
-fn mailbox(since: Checkpoint, name: Str) -> List<OutgoingCall> {
-  var shown = Map<Text, OutgoingCall>()
-  for mail in inbox(since, name) {
-    expect shown.get_or_insert(mail.header("message-id"), mail).text == mail.text
-  }
-
-  shown.values()
-}
-
-// Has the relay take the first message of a run, and hang up without confirming it.
-fn push_unconfirmed(arguments: Str) {
-  set_peer("smtp", :drop)
-  result = push(arguments)
-  expect result.exit_code == 1 and result.stderr.contains("it may have arrived")
-  set_peer("smtp", :ok)
-}
-
 test "an unconfirmed first request is repeated, and still begins the thread" with scenarios {
-  with_tool(since => {
-    push_unconfirmed("fix a.c b.sql")
-    expect push("fix b.sql") == CommandResult {
+  with_tool(() => {
+    push_unconfirmed("fix a.c b.md")
+    expect push("fix b.md") == CommandResult {
       stdout: "resent: ann@x.test\nrequest: cy@x.test (1 file)\nrelease: ann@x.test\n",
     }
 
-    expect mailbox(since, "ann").map(is_release) == [false, true]
-    check_thread(mailbox(since, "ann"))
-    expect archived_ids() == Set.of(mailed_ids(since)).keys() and read_file(pending_file) is none
+    expect mailbox("ann").map(Mail.is_release) == [false, true]
+    check_thread(mailbox("ann"))
+    expect archived() == mailed_once() and read_file(pending_file) is none
   })
 }
 
 test "an unconfirmed release is repeated by a run for any change, and stands" with scenarios {
-  with_tool(since => {
+  with_tool(() => {
     expect push("fix a.c").exit_code == 0
     push_unconfirmed("fix --allow-empty")
-    expect push("other d.txt").stdout == "unowned: d.txt\nresent: ann@x.test\n"
+    expect push("other d.lock").stdout == "unowned: d.lock\nresent: ann@x.test\n"
     expect push("fix a.c").stdout == "unowned: a.c (already released: ann@x.test)\n"
-    expect mailbox(since, "ann").map(is_release) == [false, true]
+    expect mailbox("ann").map(Mail.is_release) == [false, true]
   })
 }
 
 test "a repeat that's refused stays held, until the user gives up on it" with scenarios {
-  with_tool(since => {
+  with_tool(() => {
     push_unconfirmed("fix a.c")
-    set_peer("smtp", :status(550))
-    result = push("fix b.sql")
+    FakeRelay.set_answer("ann@x.test", :refuse_message)
+    result = push("fix b.md")
     expect result.exit_code == 1 and result.stderr.contains("remove {pending_file}")
-    expect inbox(since, "cy").is_empty() and read_file(pending_file) is not none
+    expect inbox("cy").is_empty() and read_file(pending_file) is not none
 
-    set_peer("smtp", :ok)
+    FakeRelay.set_answer("ann@x.test", :accept)
     remove_file(pending_file)
-    expect push("fix b.sql") == CommandResult { stdout: "request: cy@x.test (1 file)\n" }
+    expect push("fix b.md") == CommandResult { stdout: "request: cy@x.test (1 file)\n" }
   })
 }
 
 test "recovery doesn't cut off what a mail program has added since" with scenarios {
-  with_tool(since => {
+  with_tool(() => {
     push_unconfirmed("fix a.c")
-    reply = "From ann@x.test Thu Jan  7 08:00:00 2027\nMessage-ID: <reply@x.test>\n\nFine\n\n"
-    write_file(archive_file, reply)
+    write_file(archive_file, reply_entry)
     expect push("fix a.c").exit_code == 0
-    expect archived_ids() == ["<reply@x.test>"] + Set.of(mailed_ids(since)).keys()
+    expect archived() == [Text(reply)] + mailed_once()
   })
 }
 
 test "a damaged pending file stops the run" with scenarios {
-  with_tool(since => {
+  with_tool(() => {
     write_file(pending_file, "[")
-    expect push("fix a.c").exit_code == 2 and mailed_ids(since).is_empty()
+    expect push("fix a.c").exit_code == 2 and mailed().is_empty()
   })
 }
 
 test "nothing is sent if it can't be saved first" with scenarios {
-  with_tool(since => {
+  with_tool(() => {
     expect push("fix a.c").exit_code == 0
     set_disk_fault(:full)
-    expect push("fix a.c").exit_code == 1 and mailed_ids(since).size == 1
+    expect push("fix a.c").exit_code == 1 and mailed().size == 1
   })
 }
 
 test "whatever fails, threads hold, and a dropped reviewer gets one release" with scenarios {
-  with_tool(since => {
+  with_tool(() => {
     is_first_run = each(true, false)
-    if not is_first_run { expect push("fix b.sql").exit_code == 0 }
+    if not is_first_run { expect push("fix b.md").exit_code == 0 }
     _ = simulate(() => push("fix a.c"))
     expect push("fix a.c").exit_code == 0
     power_loss()
     expect push("fix a.c").exit_code == 0
 
-    expect mailbox(since, "cy").map(is_release) == if is_first_run { [] } else { [false, true] }
-    for name in ["ann", "cy"] { check_thread(mailbox(since, name)) }
-    expect archived_ids() == Set.of(mailed_ids(since)).keys()
+    expect mailbox("cy").map(Mail.is_release) == if is_first_run { [] } else { [false, true] }
+    for name in ["ann", "cy"] { check_thread(mailbox(name)) }
+    expect archived() == mailed_once()
   })
 }
 
 test "whatever fails, the archive keeps all that it had before the run" with scenarios {
-  with_tool(_ => {
+  with_tool(() => {
     expect push("fix a.c").exit_code == 0
     if each(false, true) { push_unconfirmed("fix a.c") }
-    reply = "From ann@x.test Thu Jan  7 08:00:00 2027\nMessage-ID: <reply@x.test>\n\nFine"
-    before = (read_file(archive_file) else "") + reply
+    before = archive_text() + reply_entry.trim_end()
     write_file(archive_file, before)
 
-    _ = simulate(() => push("fix b.sql"))
+    _ = simulate(() => push("fix b.md"))
     expect read_file_bytes(archive_file) is some(kept) and kept.starts_with(before)
-    expect push("fix b.sql").exit_code == 0
+    expect push("fix b.md").exit_code == 0
     power_loss()
     expect read_file(archive_file) is some(text) and text.starts_with(before)
-    expect archived_ids().count(id => id == "<reply@x.test>") == 1
+    expect archived().count(text => text == reply) == 1
   })
 }
 
 test "an entry that a crash cut short is finished, and its message isn't repeated" with scenarios {
-  with_tool(since => {
+  with_tool(() => {
     if each(false, true) { expect push("fix a.c").exit_code == 0 }
-    before = read_file(archive_file) else ""
+    before = archive_text()
     push_unconfirmed("fix b.c")
     held = read_file(pending_file) else panic("a message is held")
-    expect push("other d.txt").exit_code == 0
+    expect push("other d.lock").exit_code == 0
     whole = read_file(archive_file) else panic("it has been archived")
-    mail_count = mailed_ids(since).size
+    mail_count = mailed().size
 
     entry = whole[before.size..]
     torn = entry[..each(1, 60, entry.size - 1, entry.size)]
@@ -378,10 +306,10 @@ test "an entry that a crash cut short is finished, and its message isn't repeate
       before + if each(false, true) { "\u{0}".repeat(torn.size) } else { torn },
     )
     write_file(pending_file, held)
-    expect push("fix d.txt") == CommandResult { stdout: "unowned: d.txt\nrelease: ann@x.test\n" }
+    expect push("fix d.lock") == CommandResult { stdout: "unowned: d.lock\nrelease: ann@x.test\n" }
     expect read_file(archive_file) is some(text) and text.starts_with(whole)
-    expect mailed_ids(since).size == mail_count + 1
-    expect archived_ids() == Set.of(mailed_ids(since)).keys()
+    expect mailed().size == mail_count + 1
+    expect archived() == mailed_once()
   })
 }
 
@@ -391,16 +319,16 @@ fn crash_after_archiving_a_release() -> Text {
   expect push("fix a.c").exit_code == 0
   push_unconfirmed("fix --allow-empty")
   held = read_file(pending_file) else panic("a message is held")
-  expect push("other d.txt").exit_code == 0
+  expect push("other d.lock").exit_code == 0
   write_file(pending_file, held)
   read_file(archive_file) else panic("it has been archived")
 }
 
 test "a recovery that's interrupted loses nothing, and repeats nothing" with scenarios {
-  with_tool(since => {
+  with_tool(() => {
     whole = crash_after_archiving_a_release()
-    mail_count = mailed_ids(since).size
-    _ = simulate(() => push("other d.txt"))
+    mail_count = mailed().size
+    _ = simulate(() => push("other d.lock"))
 
     // If the folder's sync failed, the power cut brings pending.json back for one more recovery.
     for is_after_power_cut in [false, true] {
@@ -410,40 +338,39 @@ test "a recovery that's interrupted loses nothing, and repeats nothing" with sce
     }
 
     expect read_file(archive_file) == whole and read_file(pending_file) is none
-    expect mailed_ids(since).size == mail_count
+    expect mailed().size == mail_count
   })
 }
 
 test "a confirmed message isn't repeated because a mail program has added to the archive"
     with scenarios {
-  with_tool(since => {
-    reply = "From ann@x.test Thu Jan  7 08:00:00 2027\nMessage-ID: <reply@x.test>\n\nFine\n\n"
-    whole = crash_after_archiving_a_release() + reply
-    mail_count = mailed_ids(since).size
+  with_tool(() => {
+    whole = crash_after_archiving_a_release() + reply_entry
+    mail_count = mailed().size
     write_file(archive_file, whole)
 
-    expect push("other d.txt") == CommandResult { stdout: "unowned: d.txt\n" }
+    expect push("other d.lock") == CommandResult { stdout: "unowned: d.lock\n" }
     expect read_file(archive_file) == whole and read_file(pending_file) is none
-    expect mailed_ids(since).size == mail_count
+    expect mailed().size == mail_count
   })
 }
 
 test "a confirmed release isn't repeated because the archive couldn't take it" with scenarios {
-  with_tool(since => {
+  with_tool(() => {
     for _ in 0..3 { expect push("fix a.c").exit_code == 0 }
-    size = (read_file(archive_file) else "").size
+    size = archive_text().size
     main_host().edit_disk(disk => { disk.max_file_size = size })
     for _ in 0..3 { expect push("fix --allow-empty").exit_code == 1 }
 
     main_host().edit_disk(disk => { disk.max_file_size = 2 * size })
     expect push("fix --allow-empty").exit_code == 0
-    expect inbox(since, "ann").count(is_release) == 1
-    expect archived_ids() == mailed_ids(since)
+    expect inbox("ann").count(Mail.is_release) == 1
+    expect archived() == mailed()
   })
 }
 
 test "a dry run counts a held message as sent, even if sent.mbox is gone" with scenarios {
-  with_tool(_ => {
+  with_tool(() => {
     push_unconfirmed("fix a.c")
     remove_file(archive_file)
     expect push("-n fix --allow-empty").stdout
@@ -453,16 +380,16 @@ test "a dry run counts a held message as sent, even if sent.mbox is gone" with s
 }
 
 test "a dry run shows what would be sent, and changes nothing" with scenarios {
-  with_tool(since => {
+  with_tool(() => {
     expect push("-n fix a.c").stdout == "would send request: ann@x.test (1 file)\n  a.c\n"
-    expect read_file(archive_file) is none and mailed_ids(since).is_empty()
+    expect read_file(archive_file) is none and mailed().is_empty()
 
-    expect push("fix b.sql").exit_code == 0
-    push_unconfirmed("fix a.c b.sql")
-    before = (read_file(archive_file), read_file(pending_file), mailed_ids(since))
-    expect push("--dry-run fix d.txt") == CommandResult {
+    expect push("fix b.md").exit_code == 0
+    push_unconfirmed("fix a.c b.md")
+    before = (read_file(archive_file), read_file(pending_file), mailed())
+    expect push("--dry-run fix d.lock") == CommandResult {
       stdout: """
-        unowned: d.txt
+        unowned: d.lock
         would resend: ann@x.test
         would send release: cy@x.test
         would send release: ann@x.test
@@ -470,22 +397,22 @@ test "a dry run shows what would be sent, and changes nothing" with scenarios {
         """,
     }
 
-    expect (read_file(archive_file), read_file(pending_file), mailed_ids(since)) == before
+    expect (read_file(archive_file), read_file(pending_file), mailed()) == before
   })
 }
 
 test "a dry run names a held message, whichever change it's about" with scenarios {
-  with_tool(_ => {
-    push_unconfirmed("fix b.sql")
-    expect push("-n other a.c d.txt").stdout
-      == "unowned: d.txt\nwould resend: cy@x.test\nwould send request: ann@x.test (1 file)\n  a.c\n"
+  with_tool(() => {
+    push_unconfirmed("fix b.md")
+    expect push("-n other a.c d.lock").stdout
+      == "unowned: d.lock\nwould resend: cy@x.test\nwould send request: ann@x.test (1 file)\n  a.c\n"
   })
 }
 
 // Makes a dry run and then a real one, which has to send just what the dry run named, in order.
-fn check_preview(arguments: Str) {
+fn check_dry_run_agrees(arguments: Str) {
   preview = push("--dry-run {arguments}")
-  since = checkpoint()
+  earlier_count = mailed().size
   real = push(arguments)
   expect preview.exit_code == real.exit_code and preview.stderr == real.stderr
 
@@ -494,37 +421,44 @@ fn check_preview(arguments: Str) {
     == real.stdout.lines().map(line => Text(line))
   expect lines.filter(line => line.starts_with("would ")).filter_map(line => {
     line.words().first_where(word => word.has('@')).map(to => Text(to))
-  }) == since.outgoing_calls("MAIL").map(mail => mail.header("to"))
+  }) == FakeRelay.mails()[earlier_count..].filter_map(mail => mail.field("To"))
 }
 
 test "however far a held message got, a dry run names what the real run sends" with scenarios {
-  with_tool(_ => {
+  with_tool(() => {
     expect push("fix a.c").exit_code == 0
     before = read_file(archive_file) else panic("it has been archived")
-    push_unconfirmed("fix b.sql")
+    push_unconfirmed("fix b.md")
     held = read_file(pending_file) else panic("a message is held")
-    expect push("other d.txt").exit_code == 0
+    expect push("other d.lock").exit_code == 0
     whole = read_file(archive_file) else panic("it has been archived")
 
-    reply = "From ann@x.test Thu Jan  7 08:00:00 2027\n\nFine\n\n"
     torn = whole[..before.size + 60]
-    archived: Text? =
-      each(none, "", before, before + reply, Text(torn), before + "\u{0}", whole, whole + reply)
-    if archived is some(text) { write_file(archive_file, text) } else { remove_file(archive_file) }
+    left: Text? = each(
+      none,
+      "",
+      before,
+      before + reply_entry,
+      Text(torn),
+      before + "\u{0}",
+      whole,
+      whole + reply_entry,
+    )
+    if left is some(text) { write_file(archive_file, text) } else { remove_file(archive_file) }
     write_file(pending_file, held.replace("false", each("false", "true")))
-    check_preview("{each("fix", "other")} a.c d.txt")
+    check_dry_run_agrees("{each("fix", "other")} a.c d.lock")
   })
 }
 
 test "whatever failed in one run, a dry run names what the next one sends" with scenarios {
-  with_tool(_ => {
-    expect push("fix b.sql").exit_code == 0
+  with_tool(() => {
+    expect push("fix b.md").exit_code == 0
 
     // The simulation's own power cuts can fall between the two runs that are compared, where they
     // undo what the dry run read. So the power is cut here, before both.
     is_power_cut = each(false, true)
     _ = simulate(except: [:power_loss], () => push("fix a.c"))
     if is_power_cut { power_loss() }
-    check_preview("fix db/a d.txt")
+    check_dry_run_agrees("fix db/a b.md d.lock")
   })
 }

@@ -4,7 +4,8 @@ import server/scenarios { CommandResult, read_file, remove_file, write_file }
 import ./fake_relay { FakeRelay, Mail, Mailroom }
 import ./samples { edited, renamed }
 import ./setup {
-  archive_file, archived, check_refused, inbox, mailed, push, push_patch, refusal, with_tool,
+  archive_file, archived, check_refused, inbox, mailbox, mailed, push, push_patch, refusal,
+  with_tool,
 }
 
 with FakeRelay = Mailroom.new()
@@ -121,9 +122,7 @@ test "the limit is a whole number, and does nothing without a patch" with scenar
   })
 }
 
-fn listed(name: Str) -> List<Text> {
-  last_mail(name).body().lines().filter_map(line => line.strip_prefix("  ").map(rest => Text(rest)))
-}
+fn listed(name: Str) -> List<Text> { last_mail(name).listed_files() }
 
 test "a follow-up marks each file against the last request, and a first has no marks"
     with scenarios {
@@ -203,10 +202,9 @@ test "a damaged attachment only stops a run that has to compare with it" with sc
   })
 }
 
-// Checks each of Ann's follow-ups against the request before it in her mailbox, which shows one
-// copy of each Message-ID.
+// Checks each of Ann's follow-ups against the request before it in her mailbox.
 fn check_marks_in_mailbox() {
-  mails = Map.of(FakeRelay.mails(), mail => (mail.field("Message-ID") else "", mail)).values()
+  mails = mailbox("ann")
   for at in 1..mails.size {
     mark = if mails[at].attachment() == mails[at - 1].attachment() {
       "unchanged"

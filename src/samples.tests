@@ -10,3 +10,7 @@ pub fn renamed(old_name: Str, new_name: Str) -> Text {
   "diff --git a/{old_name} b/{new_name}\nsimilarity index 100%\n"
     + "rename from {old_name}\nrename to {new_name}\n"
 }
+
+// What a mail program might add to the archive, as a message and as its entry there.
+pub const reply = "Message-ID: <reply@x.test>\n\nFine\n"
+pub const reply_entry: Text = "From ann@x.test Thu Jan  7 08:00:00 2027\n{reply}\n"

@@ -40,6 +40,17 @@ pub fn push_patch(patch: [u8], options: Str = "", from: Str = "me@x.test") -> Co
   push("fix --patch fix.diff {options}", from: from)
 }
 
+// Has the relay take the first message of a run, and hang up without confirming it.
+pub fn push_unconfirmed(arguments: Str) {
+  FakeRelay.set_usual_answer(:hang_up)
+  result = push(arguments)
+  expect result.exit_code == 1 and result.stderr.contains("it may have arrived")
+  FakeRelay.set_usual_answer(:accept)
+}
+
+// The option for a relay that's down. Nothing listens on this port.
+pub const no_relay = "--relay localhost:2526"
+
 pub fn refusal(reason: Str) -> CommandResult {
   CommandResult { exit_code: 2, stderr: "review-mail: {reason}\n" }
 }
@@ -63,9 +74,32 @@ pub fn inbox(name: Str) -> List<Mail> {
   FakeRelay.mails().filter(mail => mail.to == "{name}@x.test")
 }
 
-// The text of each message that reached anyone, and of each that's in the archive.
-pub fn mailed() -> List<Text> { FakeRelay.mails().map(mail => mail.text) }
+// What a mailbox shows, which is one copy of each Message-ID. Any repeat has to be identical.
+pub fn mailbox(name: Str) -> List<Mail> {
+  var shown = Map<Text, Mail>()
+  for mail in inbox(name) {
+    id = mail.field("Message-ID") else panic("each message has an id")
+    expect shown.get_or_insert(id, mail).text == mail.text
+  }
 
+  shown.values()
+}
+
+// Checks that the first message starts a thread, and that all the others are replies to it.
+pub fn check_thread(mails: [Mail]) {
+  first = mails.first() else return
+  id = first.field("Message-ID") else panic("each message has an id")
+  expect first.field("In-Reply-To") is none and not first.is_release()
+  for mail in mails[1..] {
+    expect mail.field("In-Reply-To") == id and mail.field("References") == id
+  }
+}
+
+// The text of each message that reached anyone, with its repeats and without them.
+pub fn mailed() -> List<Text> { FakeRelay.mails().map(mail => mail.text) }
+pub fn mailed_once() -> List<Text> { Set.of(mailed()).keys() }
+
+// The text of each message in the archive.
 pub fn archived() -> List<Text> {
   mbox.parse(archive_text()).map(entry => entry.bytes.utf8_lossy())
 }
