@@ -1,7 +1,7 @@
 // These tests damage the archive, and then run the real main.
 import server/scenarios { CommandResult, read_file, write_file }
 import ./fake_relay { FakeRelay, Mailroom }
-import ./samples { edited }
+import ./samples { ann_release, ann_request, edited, reply_entry, request }
 import ./setup { archive_file, archive_text, pending_file, push, with_tool }
 
 with FakeRelay = Mailroom.new()
@@ -11,49 +11,6 @@ fn is_refused_at(result: CommandResult, line_number: Int) -> Bool {
     and result.stdout == ""
     and result.stderr.starts_with("review-mail: {archive_file}: line {line_number}: ")
 }
-
-const ann_request = """
-  From me@x.test Thu Jan  7 12:58:01 2027
-  Date: Thu, 07 Jan 2027 12:58:01 +0000
-  From: me@x.test
-  To: ann@x.test
-  Subject: [review] fix
-  Message-ID: <m1@x.test>
-  X-Review-Change: fix
-  X-Review-Reviewer: ann@x.test
-  X-Review-Kind: request
-  MIME-Version: 1.0
-  Content-Type: text/plain; charset=us-ascii
-  Content-Transfer-Encoding: 7bit
-
-  Please review your files in fix:
-
-    a.c
-
-
-  """
-
-const ann_release = """
-  From me@x.test Thu Jan  7 12:58:02 2027
-  Date: Thu, 07 Jan 2027 12:58:02 +0000
-  From: me@x.test
-  To: ann@x.test
-  Subject: Re: [review] fix
-  Message-ID: <m2@x.test>
-  X-Review-Change: fix
-  X-Review-Reviewer: ann@x.test
-  X-Review-Kind: release
-  In-Reply-To: <m1@x.test>
-  References: <m1@x.test>
-  MIME-Version: 1.0
-  Content-Type: text/plain; charset=us-ascii
-  Content-Transfer-Encoding: 7bit
-
-  You no longer own any file in fix, so you're released from its review.
-  You won't get any more requests for it.
-
-
-  """
 
 test "a damaged message refuses the run, which names its line" with scenarios {
   (damaged, files, line_number) = each(
@@ -73,8 +30,8 @@ test "a damaged message refuses the run, which names its line" with scenarios {
 
 test "another change's damage doesn't stop a run, and nor does a line that's quoted or indented"
     with scenarios {
-  bob_request = ann_request.replace("fix", "fi").replace("ann@", "bob@").replace("m1@", "m3@")
-  reply = """
+  bob_request = request(3, "bob", "X-Review-Change: fi", change: "fi")
+  question = """
     From bob@x.test Thu Jan  7 13:00:00 2027
     Date: Thu, 07 Jan 2027 13:00:00 +0000
     From: bob@x.test
@@ -90,7 +47,7 @@ test "another change's damage doesn't stop a run, and nor does a line that's quo
 
   with_tool(() => {
     damaged = ann_request + ann_release.replace("Subject:", "\nSubject:")
-    write_file(archive_file, damaged + bob_request.replace("a.c", "X-Review-Change: fi") + reply)
+    write_file(archive_file, damaged + bob_request + question)
     expect push("fi a.c --dry-run") == CommandResult {
       stdout: "would send request: ann@x.test (1 file)\n  a.c\nwould send release: bob@x.test\n",
     }
@@ -206,9 +163,9 @@ test "a line that names the change is refused in a bounce, or in a header that h
 }
 
 test "a line that ends in = only hides the next if the tool could have wrapped it" with scenarios {
-  reply =
+  encoded =
     "From ann@x.test Thu Jan  7 13:00:00 2027\nContent-Transfer-Encoding: quoted-printable\n\n"
-  (before, line_number) = each((ann_request, 19), (reply, 5))
+  (before, line_number) = each((ann_request, 19), (encoded, 5))
   with_tool(() => {
     write_file(archive_file, before + "====\nX-Review-Change: fix\n")
     expect is_refused_at(push("fix a.c"), line_number)
@@ -234,7 +191,7 @@ test "nothing that the tool writes is damage, wherever a name is wrapped" with s
 // Recovery can't cut off an entry that a mail program has written after, so that part stays.
 test "no part of an entry that a cut-off run leaves is damage, even with other mail after it"
     with scenarios {
-  after = each("", "\n\nFrom ann@x.test Thu Jan  7 13:00:00 2027\n\nFine\n\n")
+  after = each("", "\n\n{reply_entry}")
   has_hole = each(false, true)
   with_tool(() => {
     expect push("fix a.c").exit_code == 0

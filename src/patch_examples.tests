@@ -1,15 +1,10 @@
 // The owner's examples of --patch. Those that are refused are in patch_runs.tests.
-import server/scenarios { CommandResult, run_command }
-import ./main
+import server/scenarios { CommandResult }
+import ./fake_relay { FakeRelay, Mailroom }
+import ./samples { marked_threads }
+import ./setup { check_dry_run }
 
-const owners_text = "* ann@x.test\n/db/ bob@x.test\n*.lock\n"
-
-fn check_preview(files: [(Str, [u8])], options: Str, input: Str, stdout: Str) {
-  scenarios.run(main.main, autostart: false, files: files, () => {
-    expect run_command("fix --from me@x.test --dry-run {options}", input: input)
-      == CommandResult { stdout }
-  })
-}
+with FakeRelay = Mailroom.new()
 
 test "lines in a hunk that look like a section's don't start one" with scenarios {
   diff = """
@@ -47,7 +42,7 @@ test "lines in a hunk that look like a section's don't start one" with scenarios
 
     """
 
-  report = """
+  stdout = """
     unowned: deps.lock
     would send request: ann@x.test (2 files, 285 bytes)
       a.c
@@ -57,7 +52,7 @@ test "lines in a hunk that look like a section's don't start one" with scenarios
 
     """
 
-  check_preview([("OWNERS", owners_text), ("fix.diff", diff)], "--patch fix.diff", "", report)
+  check_dry_run("fix --patch fix.diff", CommandResult { stdout }, patch: diff)
 }
 
 test "copies, renames and deletions go to their owners" with scenarios {
@@ -84,7 +79,7 @@ test "copies, renames and deletions go to their owners" with scenarios {
 
     """
 
-  report = """
+  stdout = """
     would send request: bob@x.test (2 files, 196 bytes)
       db/copy.sql
       db/old.sql
@@ -96,7 +91,7 @@ test "copies, renames and deletions go to their owners" with scenarios {
 
     """
 
-  check_preview([("OWNERS", owners_text), ("fix.diff", diff)], "--patch fix.diff", "", report)
+  check_dry_run("fix --patch fix.diff", CommandResult { stdout }, patch: diff)
 }
 
 test "quoted names, links, binary files and modes are read from a pipe" with scenarios {
@@ -138,7 +133,7 @@ test "quoted names, links, binary files and modes are read from a pipe" with sce
 
     """
 
-  report = """
+  stdout = """
     would send request: bob@x.test (1 file, 182 bytes)
       db/café.sql
     would send request: ann@x.test (3 files, 535 bytes)
@@ -148,115 +143,8 @@ test "quoted names, links, binary files and modes are read from a pipe" with sce
 
     """
 
-  check_preview([("OWNERS", owners_text)], "--patch -", diff, report)
+  check_dry_run("fix --patch -", CommandResult { stdout }, patch: diff)
 }
-
-const earlier_mail = """
-  From me@x.test Thu Jan  7 12:58:01 2027
-  Date: Thu, 07 Jan 2027 12:58:01 +0000
-  From: me@x.test
-  To: ann@x.test
-  Subject: [review] fix
-  Message-ID: <m1@x.test>
-  X-Review-Change: fix
-  X-Review-Reviewer: ann@x.test
-  X-Review-Kind: request
-  MIME-Version: 1.0
-  Content-Type: multipart/mixed; boundary="=_b1"
-
-  --=_b1
-  Content-Type: text/plain; charset=us-ascii
-  Content-Transfer-Encoding: 7bit
-
-  Please review your files in fix:
-
-    a.c
-    b.c
-    c.c
-
-  --=_b1
-  Content-Type: text/x-patch
-  Content-Transfer-Encoding: base64
-  Content-Disposition: attachment; filename="review.patch"
-
-  ZGlmZiAtLWdpdCBhL2EuYyBiL2EuYwppbmRleCA1NjI2YWJmLi5mNzE5ZWZkIDEwMDY0NAotLS0g
-  YS9hLmMKKysrIGIvYS5jCkBAIC0xICsxIEBACi1vbmUKK3R3bwpkaWZmIC0tZ2l0IGEvYi5jIGIv
-  Yi5jCmluZGV4IDU2MjZhYmYuLjJiZGY2N2EgMTAwNjQ0Ci0tLSBhL2IuYworKysgYi9iLmMKQEAg
-  LTEgKzEgQEAKLW9uZQordGhyZWUKZGlmZiAtLWdpdCBhL2MuYyBiL2MuYwppbmRleCA1NjI2YWJm
-  Li5mNzE5ZWZkIDEwMDY0NAotLS0gYS9jLmMKKysrIGIvYy5jCkBAIC0xICsxIEBACi1vbmUKK3R3
-  bwo=
-  --=_b1--
-
-  From me@x.test Thu Jan  7 12:58:02 2027
-  Date: Thu, 07 Jan 2027 12:58:02 +0000
-  From: me@x.test
-  To: bob@x.test
-  Subject: [review] fix
-  Message-ID: <m2@x.test>
-  X-Review-Change: fix
-  X-Review-Reviewer: bob@x.test
-  X-Review-Kind: request
-  MIME-Version: 1.0
-  Content-Type: text/plain; charset=us-ascii
-  Content-Transfer-Encoding: 7bit
-
-  Please review your files in fix:
-
-    db/u.sql
-
-  From me@x.test Thu Jan  7 12:58:03 2027
-  Date: Thu, 07 Jan 2027 12:58:03 +0000
-  From: me@x.test
-  To: cy@x.test
-  Subject: [review] fix
-  Message-ID: <m3@x.test>
-  X-Review-Change: fix
-  X-Review-Reviewer: cy@x.test
-  X-Review-Kind: request
-  MIME-Version: 1.0
-  Content-Type: text/plain; charset=us-ascii
-  Content-Transfer-Encoding: 7bit
-
-  Please review your files in fix:
-
-    doc/r.md
-
-  From me@x.test Thu Jan  7 12:58:04 2027
-  Date: Thu, 07 Jan 2027 12:58:04 +0000
-  From: me@x.test
-  To: ann@x.test
-  Subject: Re: [review] fix
-  Message-ID: <m4@x.test>
-  X-Review-Change: fix
-  X-Review-Reviewer: ann@x.test
-  X-Review-Kind: request
-  In-Reply-To: <m1@x.test>
-  References: <m1@x.test>
-  MIME-Version: 1.0
-  Content-Type: multipart/mixed; boundary="=_b4"
-
-  --=_b4
-  Content-Type: text/plain; charset=us-ascii
-  Content-Transfer-Encoding: 7bit
-
-  There's a new push to fix. Your files to review are now:
-
-    a.c (unchanged)
-    b.c (changed)
-
-  --=_b4
-  Content-Type: text/x-patch
-  Content-Transfer-Encoding: base64
-  Content-Disposition: attachment; filename="review.patch"
-
-  ZGlmZiAtLWdpdCBhL2EuYyBiL2EuYwppbmRleCA1NjI2YWJmLi5mNzE5ZWZkIDEwMDY0NAotLS0g
-  YS9hLmMKKysrIGIvYS5jCkBAIC0xICsxIEBACi1vbmUKK3R3bwpkaWZmIC0tZ2l0IGEvYi5jIGIv
-  Yi5jCmluZGV4IDU2MjZhYmYuLmY3MTllZmQgMTAwNjQ0Ci0tLSBhL2IuYworKysgYi9iLmMKQEAg
-  LTEgKzEgQEAKLW9uZQordHdvCg==
-  --=_b4--
-
-
-  """
 
 test "follow-ups are marked against the archive, even if they're too large" with scenarios {
   diff = """
@@ -292,7 +180,7 @@ test "follow-ups are marked against the archive, even if they're too large" with
     """
 
   (limit, size) = each(("", "287 bytes"), ("--max-patch 115", "diff too large"))
-  report = """
+  stdout = """
     would send request: ann@x.test (3 files, {size})
       a.c (unchanged)
       b.c (changed)
@@ -305,11 +193,11 @@ test "follow-ups are marked against the archive, even if they're too large" with
 
     """
 
-  files: [(Str, [u8])] = [
-    ("OWNERS", "* ann@x.test\n/db/ bob@x.test dee@x.test\n/doc/ cy@x.test\n"),
-    ("fix.diff", diff),
-    (".review-mail/sent.mbox", earlier_mail),
-  ]
-
-  check_preview(files, "--patch fix.diff {limit}", "", report)
+  check_dry_run(
+    "fix --patch fix.diff {limit}",
+    CommandResult { stdout },
+    owners: "* ann@x.test\n/db/ bob@x.test dee@x.test\n/doc/ cy@x.test\n",
+    patch: diff,
+    archive: marked_threads,
+  )
 }

@@ -69,6 +69,22 @@ pub fn check_refused(arguments: Str, reason: Str, owners: Str = usual_owners, pa
   })
 }
 
+// Makes a dry run in a new folder, with `archive` as its sent.mbox if there is one. The patch is
+// both in fix.diff and on standard input.
+pub fn check_dry_run(
+  arguments: Str,
+  expected: CommandResult,
+  owners: Str = usual_owners,
+  patch: Str = "",
+  archive: Str = "",
+) {
+  with_tool(owners, () => {
+    write_file("fix.diff", patch)
+    if not archive.is_empty() { write_file(archive_file, archive) }
+    expect push("--dry-run {arguments}", input: patch) == expected
+  })
+}
+
 // Every copy of every message that reached NAME@x.test, oldest first.
 pub fn inbox(name: Str) -> List<Mail> {
   FakeRelay.mails().filter(mail => mail.to == "{name}@x.test")

@@ -1,6 +1,7 @@
 // These tests make the typing slips that could release a reviewer for good.
 import server/scenarios { CommandResult, run_command, write_file }
 import ./fake_relay { FakeRelay, Mailroom }
+import ./samples { ann_request, held_request }
 import ./setup { archive_file, check_refused, pending_file, push, refusal, with_tool }
 
 with FakeRelay = Mailroom.new()
@@ -145,41 +146,11 @@ test "patterns that only look like slips are valid" with scenarios {
   })
 }
 
-// A first request, as the tool wrote it before a dry run showed held messages.
-fn old_request(to: Str, id: Str, file: Str) -> Text {
-  """
-    Date: Thu, 07 Jan 2027 12:58:08 +0000
-    From: me@x.test
-    To: {to}
-    Subject: [review] fix
-    Message-ID: <{id}@x.test>
-    X-Review-Change: fix
-    X-Review-Reviewer: {to}
-    X-Review-Kind: request
-    MIME-Version: 1.0
-    Content-Type: text/plain; charset=us-ascii
-    Content-Transfer-Encoding: 7bit
-
-    Please review your files in fix:
-
-      {file}
-
-    """
-}
-
 test "a dry run shows a message that an older build left held, and counts it as sent"
     with scenarios {
   with_tool(() => {
-    sent = old_request("ann@x.test", "17da4fe6-9ef4-4dfd-a9a3-e5d1ef3bd91c", "a.c")
-    held = old_request("bob@x.test", "4a689627-caba-4624-aac3-bd307aedbb4e", "db/u.sql")
-    write_file(archive_file, "From me@x.test Thu Jan  7 12:58:08 2027\n{sent}\n")
-    write_file(
-      pending_file,
-      `{"outgoing": {"sender": "me@x.test", "to": "bob@x.test", "date": "2027-01-07T12:58:08Z", `
-        + `"text": "`
-        + held.replace("\n", `\n`)
-        + `"}, "offset": 398, "is_confirmed": false}`,
-    )
+    write_file(archive_file, ann_request)
+    write_file(pending_file, held_request(2, "bob", "db/u.sql", ann_request.size))
 
     expect push("-n fix a.c deps.lock") == CommandResult {
       stdout: """
