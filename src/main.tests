@@ -4,9 +4,9 @@ import server/scenarios {
   CommandResult, main_host, power_loss, read_file, read_file_bytes, remove_file, run_command,
   set_disk_fault, write_file,
 }
-import ./fake_relay { Answer, FakeRelay, Mail, Mailroom }
-import ./samples { reply, reply_entry }
-import ./setup {
+import ./runs/fake_relay { Answer, FakeRelay, Mail, Mailroom }
+import ./runs/samples { reply, reply_entry }
+import ./runs/setup {
   archive_file, archive_text, archived, check_thread, inbox, mailbox, mailed, mailed_once, no_relay,
   pending_file, push, push_unconfirmed, refusal, with_tool,
 }

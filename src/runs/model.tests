@@ -1,7 +1,7 @@
 // Compares whole series of runs with a model. The model is written from SPEC.md and NOTES.md, and
 // calls none of the program's code.
 import server/scenarios { CommandResult, write_file }
-import ./owners
+import ../owners
 import ./fake_relay { Answer, FakeRelay, Mail, Mailroom }
 import ./setup { archived, push, with_tool }
 

@@ -4,7 +4,7 @@ import net
 import extra/mbox
 import server/scenarios { CommandResult, read_file, run_command, write_file }
 import ./fake_relay { FakeRelay, Mail, relay_port }
-import ./main
+import ../main
 
 pub const archive_file = ".review-mail/sent.mbox"
 pub const pending_file = ".review-mail/pending.json"
