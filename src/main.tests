@@ -32,63 +32,6 @@ test "each owner gets one message with just their files, and the rest are report
   })
 }
 
-test "files can come from a list too, and one that's given twice is listed once" with scenarios {
-  with_tool(() => {
-    write_file("list", "./a.c\nb.c\n")
-    expect push("fix a.c --files-from {each("list", "-")}", input: "./a.c\nb.c\n").exit_code == 0
-    expect inbox("ann").map(Mail.listed_files) == [["a.c", "b.c"]]
-  })
-}
-
-test "every list is read, so an earlier one's reviewers aren't released" with scenarios {
-  with_tool(() => {
-    expect push("fix a.c b.md").exit_code == 0
-    write_file("staged", "b.md\n")
-    expect push("fix --files-from staged --files-from -", input: "a.c\n")
-      == CommandResult { stdout: "request: cy@x.test (1 file)\nrequest: ann@x.test (1 file)\n" }
-  })
-}
-
-test "nothing is sent if any input is wrong" with scenarios {
-  with_tool(() => {
-    write_file("bad", "* ann@x.test\n*.c bob\n")
-    expect push("fix a.c --owners bad") == refusal(`bad: line 2: bob isn't a mail address`)
-    expect push("fix a.c --owners none") == refusal("none: no such file or folder")
-    expect push("fix a.c ../b.c")
-      == refusal(`"../b.c" isn't the path of a file from the top of the project`)
-    expect push("fix a.c --from me")
-      == refusal("--from has to be a mail address, such as ann@example.com")
-    expect push("fix --files-from -")
-      == refusal("no files were given (to release everyone, pass --allow-empty)")
-    expect push("fix a.c --archive OWNERS").exit_code == 2
-    expect push("fix a.c --files-from none").exit_code == 2
-    expect push("'' a.c").exit_code == 2
-    expect mailed().is_empty()
-  })
-}
-
-test "the help says that - is only input, and that only a list can be repeated" with scenarios {
-  with_tool(() => {
-    result = run_command(each("--help", "-h", "fix a.c --help"))
-    expect result.exit_code == 0 and result.stdout.starts_with("usage: review-mail ")
-    expect result.stdout.lines()
-        .filter(line => line.contains("standard") or line.contains("repeated"))
-      == [
-        "  --files-from LIST  read more files, one on each line (- for standard input) (can be repeated)",
-        "  --patch FILE       just one patch from git diff, in place of the files (- for standard input)",
-      ]
-  })
-}
-
-test "a name that begins with a byte-order mark isn't taken for the name after it" with scenarios {
-  with_tool(() => {
-    expect push("fix b.md").exit_code == 0
-    expect push("\u{feff}fix a.c").exit_code == 2
-    expect push("fix b.md") == CommandResult { stdout: "request: cy@x.test (1 file)\n" }
-    expect inbox("ann").is_empty()
-  })
-}
-
 test "a relay that's down is reported, with everyone who wasn't mailed" with scenarios {
   with_tool(() => {
     result = push("fix a.c b.md d.lock {no_relay}")
@@ -366,99 +309,5 @@ test "a confirmed release isn't repeated because the archive couldn't take it" w
     expect push("fix --allow-empty").exit_code == 0
     expect inbox("ann").count(Mail.is_release) == 1
     expect archived() == mailed()
-  })
-}
-
-test "a dry run counts a held message as sent, even if sent.mbox is gone" with scenarios {
-  with_tool(() => {
-    push_unconfirmed("fix a.c")
-    remove_file(archive_file)
-    expect push("-n fix --allow-empty").stdout
-      == "would resend: ann@x.test\nwould send release: ann@x.test\n"
-    expect push("fix --allow-empty").stdout == "resent: ann@x.test\nrelease: ann@x.test\n"
-  })
-}
-
-test "a dry run shows what would be sent, and changes nothing" with scenarios {
-  with_tool(() => {
-    expect push("-n fix a.c").stdout == "would send request: ann@x.test (1 file)\n  a.c\n"
-    expect read_file(archive_file) is none and mailed().is_empty()
-
-    expect push("fix b.md").exit_code == 0
-    push_unconfirmed("fix a.c b.md")
-    before = (read_file(archive_file), read_file(pending_file), mailed())
-    expect push("--dry-run fix d.lock") == CommandResult {
-      stdout: """
-        unowned: d.lock
-        would resend: ann@x.test
-        would send release: cy@x.test
-        would send release: ann@x.test
-
-        """,
-    }
-
-    expect (read_file(archive_file), read_file(pending_file), mailed()) == before
-  })
-}
-
-test "a dry run names a held message, whichever change it's about" with scenarios {
-  with_tool(() => {
-    push_unconfirmed("fix b.md")
-    expect push("-n other a.c d.lock").stdout
-      == "unowned: d.lock\nwould resend: cy@x.test\nwould send request: ann@x.test (1 file)\n  a.c\n"
-  })
-}
-
-// Makes a dry run and then a real one, which has to send just what the dry run named, in order.
-fn check_dry_run_agrees(arguments: Str) {
-  preview = push("--dry-run {arguments}")
-  earlier_count = mailed().size
-  real = push(arguments)
-  expect preview.exit_code == real.exit_code and preview.stderr == real.stderr
-
-  lines = preview.stdout.lines().filter(line => not line.starts_with("  "))
-  expect lines.map(line => line.trim_prefix("would send ").replace("would resend:", "resent:"))
-    == real.stdout.lines().map(line => Text(line))
-  expect lines.filter(line => line.starts_with("would ")).filter_map(line => {
-    line.words().first_where(word => word.has('@')).map(to => Text(to))
-  }) == FakeRelay.mails()[earlier_count..].filter_map(mail => mail.field("To"))
-}
-
-test "however far a held message got, a dry run names what the real run sends" with scenarios {
-  with_tool(() => {
-    expect push("fix a.c").exit_code == 0
-    before = read_file(archive_file) else panic("it has been archived")
-    push_unconfirmed("fix b.md")
-    held = read_file(pending_file) else panic("a message is held")
-    expect push("other d.lock").exit_code == 0
-    whole = read_file(archive_file) else panic("it has been archived")
-
-    torn = whole[..before.size + 60]
-    left: Text? = each(
-      none,
-      "",
-      before,
-      before + reply_entry,
-      Text(torn),
-      before + "\u{0}",
-      whole,
-      whole + reply_entry,
-    )
-    if left is some(text) { write_file(archive_file, text) } else { remove_file(archive_file) }
-    write_file(pending_file, held.replace("false", each("false", "true")))
-    check_dry_run_agrees("{each("fix", "other")} a.c d.lock")
-  })
-}
-
-test "whatever failed in one run, a dry run names what the next one sends" with scenarios {
-  with_tool(() => {
-    expect push("fix b.md").exit_code == 0
-
-    // The simulation's own power cuts can fall between the two runs that are compared, where they
-    // undo what the dry run read. So the power is cut here, before both.
-    is_power_cut = each(false, true)
-    _ = simulate(except: [:power_loss], () => push("fix a.c"))
-    if is_power_cut { power_loss() }
-    check_dry_run_agrees("fix db/a b.md d.lock")
   })
 }

@@ -3,7 +3,7 @@
 import server/scenarios { CommandResult, write_file }
 import ../owners
 import ./fake_relay { Answer, FakeRelay, Mail, Mailroom }
-import ./setup { archived, push, with_tool }
+import ./setup { archived, check_dry_run, push, with_tool }
 
 with FakeRelay = Mailroom.new()
 
