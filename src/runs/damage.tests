@@ -1,8 +1,8 @@
-// These tests damage the archive, and then run the real main.
+// Which damage to the archive refuses a run, and what isn't damage.
 import server/scenarios { CommandResult, read_file, write_file }
 import ./fake_relay { FakeRelay, Mailroom }
 import ./samples { ann_release, ann_request, edited, reply_entry, request }
-import ./setup { archive_file, archive_text, pending_file, push, with_tool }
+import ./setup { archive_file, archive_text, mailed, pending_file, push, with_tool }
 
 with FakeRelay = Mailroom.new()
 
@@ -214,5 +214,22 @@ test "no part of an entry that a cut-off run leaves is damage, even with other m
       for _ in 0..2 { expect (size, push("fix a.c")) == (size, released) }
       expect push("-n fi a.c").stdout.starts_with("would send request: ann@x.test (1 file)\n")
     }
+  })
+}
+
+test "an archive that can't be understood stops the run, and is left alone" with scenarios {
+  with_tool(() => {
+    text = each("a list\n", "From me@x.test Thu Jan  7 08:00:00 2027\nX-Review-Change: fix\n\n")
+    write_file(archive_file, text)
+    result = push("fix a.c")
+    expect result.exit_code == 2 and result.stderr.starts_with("review-mail: {archive_file}: ")
+    expect mailed().is_empty() and read_file(archive_file) == text
+  })
+}
+
+test "a damaged pending file stops the run" with scenarios {
+  with_tool(() => {
+    write_file(pending_file, "[")
+    expect push("fix a.c").exit_code == 2 and mailed().is_empty()
   })
 }

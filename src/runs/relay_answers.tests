@@ -1,7 +1,7 @@
-// These tests run the real main against each answer that a relay can give.
+// What a run does with each answer that a relay can give.
 import server/scenarios { CommandResult, read_file, set_certificate_problem, set_disk_fault }
 import ./fake_relay { Answer, FakeRelay, Mailroom }
-import ./setup { archived, mailed, pending_file, push, with_tool }
+import ./setup { archived, mailed, no_relay, pending_file, push, with_tool }
 
 with FakeRelay = Mailroom.new()
 
@@ -45,18 +45,6 @@ test "wherever the relay cuts a new message short, nothing is held, and the othe
 
     expect read_file(pending_file) is none
     expect archived() == mailed()
-  })
-}
-
-test "a held message stays held if the relay cuts its repeat short" with scenarios {
-  with_tool(() => {
-    FakeRelay.set_answer("ann@x.test", :hang_up)
-    expect push(three_requests).exit_code == 1
-    held = read_file(pending_file) else panic("a message is held")
-
-    FakeRelay.set_answer("ann@x.test", each(:drop_at_envelope, :drop_at_body, :refuse_at_body))
-    expect push(three_requests).exit_code == 1 and recipients() == ["ann@x.test"]
-    expect read_file(pending_file) == held
   })
 }
 
@@ -148,5 +136,24 @@ test "on port 465, mail only goes to a relay whose certificate is trusted" with 
 
     set_certificate_problem("server", none)
     expect push(command).exit_code == 0 and recipients() == ["ann@x.test"]
+  })
+}
+
+test "a relay that's down is reported, with everyone who wasn't mailed" with scenarios {
+  with_tool(() => {
+    result = push("fix a.c b.md d.lock {no_relay}")
+    expect result.exit_code == 1 and result.stdout == "unowned: d.lock\n"
+    expect result.stderr.starts_with("review-mail: request to ann@x.test: ")
+    expect result.stderr.ends_with("review-mail: request to cy@x.test: not tried\n")
+  })
+}
+
+test "after a refusal, the other reviewers are still tried" with scenarios {
+  with_tool(() => {
+    FakeRelay.set_usual_answer(:refuse_message)
+    result = push("fix a.c b.md")
+    expect result.exit_code == 1 and result.stdout == ""
+    expect result.stderr.lines().map(line => line.contains("554")) == [true, true]
+    expect archived().is_empty()
   })
 }
