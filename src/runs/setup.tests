@@ -90,6 +90,8 @@ pub fn inbox(name: Str) -> List<Mail> {
   FakeRelay.mails().filter(mail => mail.to == "{name}@x.test")
 }
 
+pub fn last_mail(name: Str) -> Mail { inbox(name).last() else panic("no mail for {name}") }
+
 // What a mailbox shows, which is one copy of each Message-ID. Any repeat has to be identical.
 pub fn mailbox(name: Str) -> List<Mail> {
   var shown = Map<Text, Mail>()

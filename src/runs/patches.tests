@@ -1,10 +1,64 @@
-// The owner's examples of --patch. Those that are refused are in patch_runs.tests.
-import server/scenarios { CommandResult }
+// Giving a change as a patch: which files it names, and when it's refused.
+import server/scenarios { CommandResult, write_file }
 import ./fake_relay { FakeRelay, Mailroom }
-import ./samples { marked_threads }
-import ./setup { check_dry_run }
+import ./samples { edited, renamed }
+import ./setup { check_dry_run, check_refused, last_mail, push, push_patch, with_tool }
 
 with FakeRelay = Mailroom.new()
+
+test "a patch's files are routed as a list of them is, from a file or a pipe" with scenarios {
+  with_tool(() => {
+    text = edited("z.c") + renamed("db/u.sql", "u.sql") + edited("a.lock") + edited("z.c")
+    write_file("fix.diff", text)
+    sized = push("-n fix --patch {each("fix.diff", "-")}", input: text)
+    unsized = sized.stdout.replace(", 279 bytes", "").replace(", 89 bytes", "")
+    expect CommandResult { ..sized, stdout: unsized } == push("-n fix z.c db/u.sql u.sql a.lock")
+  })
+}
+
+test "a patch is refused with any other way of giving files" with scenarios {
+  check_refused(
+    "fix --patch fix.diff {each("db/u.sql", "--files-from OWNERS", "--patch fix.diff", "--patch -")}",
+    "--patch can't go with a file, --files-from or another --patch",
+    patch: edited("a.c"),
+  )
+}
+
+test "a bad patch is refused by its name and a line's number" with scenarios {
+  (source, name) = each(("fix.diff", "fix.diff"), ("-", "standard input"))
+  (text, reason) = each(
+    (
+      "commit 5d41402\nAuthor: Me <me@x.test>\n\n    Add b\n\n" + edited("a.c"),
+      "line 1: there's text before the first diff --git line",
+    ),
+    (
+      edited("a.c").replace("+1 @@\n-one\n+two", "+1,2 @@\n int a;"),
+      "line 5: this hunk has more or fewer lines than its header says",
+    ),
+    (
+      edited("a.c") + edited("../b.c"),
+      "line 8: the name isn't the path of a file from the top of the project",
+    ),
+  )
+
+  check_refused("fix --patch {source}", "{name}: {reason}", patch: text)
+}
+
+test "a missing patch is refused" with scenarios {
+  check_refused("fix --patch none --allow-empty", "none: no such file or folder")
+}
+
+test "an empty patch only releases everyone with --allow-empty" with scenarios {
+  check_refused("fix --patch -", "no files were given (to release everyone, pass --allow-empty)")
+}
+
+test "an empty patch is a change with no files" with scenarios {
+  with_tool(() => {
+    expect push_patch(edited("a.c")).exit_code == 0
+    expect push_patch("", "--allow-empty") == CommandResult { stdout: "release: ann@x.test\n" }
+    expect last_mail("ann").attachment() is none
+  })
+}
 
 test "lines in a hunk that look like a section's don't start one" with scenarios {
   diff = """
@@ -144,60 +198,4 @@ test "quoted names, links, binary files and modes are read from a pipe" with sce
     """
 
   check_dry_run("fix --patch -", CommandResult { stdout }, patch: diff)
-}
-
-test "follow-ups are marked against the archive, even if they're too large" with scenarios {
-  diff = """
-    diff --git a/a.c b/a.c
-    index 5626abf..f719efd 100644
-    --- a/a.c
-    +++ b/a.c
-    @@ -1 +1 @@
-    -one
-    +two
-    diff --git a/b.c b/b.c
-    index 5626abf..2bdf67a 100644
-    --- a/b.c
-    +++ b/b.c
-    @@ -1 +1 @@
-    -one
-    +three
-    diff --git a/c.c b/c.c
-    index 5626abf..f719efd 100644
-    --- a/c.c
-    +++ b/c.c
-    @@ -1 +1 @@
-    -one
-    +two
-    diff --git a/db/u.sql b/db/u.sql
-    index 5626abf..f719efd 100644
-    --- a/db/u.sql
-    +++ b/db/u.sql
-    @@ -1 +1 @@
-    -one
-    +two
-
-    """
-
-  (limit, size) = each(("", "287 bytes"), ("--max-patch 115", "diff too large"))
-  stdout = """
-    would send request: ann@x.test (3 files, {size})
-      a.c (unchanged)
-      b.c (changed)
-      c.c (new)
-    would send request: bob@x.test (1 file, 115 bytes)
-      db/u.sql (new)
-    would send request: dee@x.test (1 file, 115 bytes)
-      db/u.sql
-    would send release: cy@x.test
-
-    """
-
-  check_dry_run(
-    "fix --patch fix.diff {limit}",
-    CommandResult { stdout },
-    owners: "* ann@x.test\n/db/ bob@x.test dee@x.test\n/doc/ cy@x.test\n",
-    patch: diff,
-    archive: marked_threads,
-  )
 }
