@@ -4,16 +4,10 @@ import itertools
 import os
 from pathlib import Path
 
-from harness import Relay, self_signed
-
-
-def section(path, line_count):
-    header = f"diff --git a/{path} b/{path}\n--- a/{path}\n+++ b/{path}\n@@ -0,0 +1,{line_count} @@\n"
-    return header + "+123456\n" * line_count
-
+from harness import Relay, section, self_signed
 
 Path("OWNERS").write_text("a ann@x.test\nb bob@x.test\n")
-Path("p").write_text(section("a", 96_000) + section("b", 1))
+Path("p").write_bytes(section("a", "123456", 96_000) + section("b", "123456", 1))
 
 relay = Relay()
 relay.max_bytes = 100_000
@@ -38,7 +32,7 @@ for tls in [None, context]:
     if tls:
         os.environ.update(REVIEW_MAIL_USER="me", REVIEW_MAIL_PASSWORD="right")
     for (last_words, reason), pause, line_count in itertools.product(ENDINGS, [0, 0.3], [300_000, 3_000_000]):
-        Path("p").write_text(section("a", line_count) + section("b", 1))
+        Path("p").write_bytes(section("a", "123456", line_count) + section("b", "123456", 1))
         relay = Relay(tls)
         relay.max_bytes, relay.pause, relay.last_words = 100_000, pause, last_words
         result = relay.push("fix", "--patch", "p", "--max-patch", "100000000", exit_code=1)

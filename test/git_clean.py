@@ -1,21 +1,9 @@
 #!/usr/bin/env python3
 """Cleans a real checkout between runs, which mustn't lose a thread or a release."""
 import os
-import shutil
-import subprocess
 from pathlib import Path
 
-from harness import Relay, skip
-
-if not shutil.which("git"):
-    skip("git isn't installed")
-
-
-def git(*arguments):
-    # Neither the user's settings nor a repository around this one may affect git's answers.
-    env = {"PATH": os.environ["PATH"], "GIT_CONFIG_NOSYSTEM": "1"}
-    subprocess.run(["git", *arguments], env=env, check=True, capture_output=True)
-
+from harness import Relay, git
 
 Path("repo").mkdir()
 os.chdir("repo")

@@ -3,13 +3,9 @@
 import itertools
 import os
 import shutil
-import subprocess
 from pathlib import Path
 
-from harness import Relay, attached_patch, listed_files, skip
-
-if not shutil.which("git"):
-    skip("git isn't installed")
+from harness import Relay, attached_patch, git, listed_files
 
 REVIEWERS = ["ann", "bob"]
 NAMES = ["plain", "a b", "x b/y", "end ", "café", 'q"\\', "tab\t", "line\nend", os.fsdecode(b"\xff x")]
@@ -29,12 +25,6 @@ CONTENTS = {
 }
 
 
-def git(*arguments):
-    # Neither the user's settings nor a repository around this one may affect git's answers.
-    env = {"PATH": os.environ["PATH"], "GIT_CONFIG_NOSYSTEM": "1"}
-    return subprocess.run(["git", *arguments], cwd="repo", env=env, check=True, capture_output=True).stdout
-
-
 def write(path, contents):
     path.parent.mkdir(parents=True, exist_ok=True)
     path.write_bytes(contents)
@@ -43,7 +33,7 @@ def write(path, contents):
 def write_tree(side):
     """Fills the repository as it is before the change (0) or after it (1), and returns its tree."""
     for reviewer in REVIEWERS:
-        folder = Path("repo", reviewer)
+        folder = Path(reviewer)
         shutil.rmtree(folder, ignore_errors=True)
         for index, name in enumerate(NAMES):
             for kind, contents in CONTENTS.items():
@@ -62,13 +52,12 @@ def write_tree(side):
                 (folder / "mode" / name).chmod(0o755)
                 (folder / "link" / name).unlink()
                 (folder / "link" / name).symlink_to("elsewhere")
-    git("add", "-A")
+    git("add", "-A", *REVIEWERS)
     for reviewer in REVIEWERS:
         git("update-index", "--add", "--cacheinfo", f"160000,{str(side + 1) * 40},{reviewer}/submodule")
     return git("write-tree").decode().strip()
 
 
-Path("repo").mkdir()
 git("init", "-q")
 trees = [write_tree(0), write_tree(1)]
 Path("OWNERS").write_text("".join(f"/{reviewer}/ {reviewer}@x.test\n" for reviewer in REVIEWERS))

@@ -1,8 +1,9 @@
-"""What the scripts share: a small SMTP relay on the loopback address, and a way to run the tool."""
+"""What the scripts share: a small SMTP relay on the loopback address, and ways to run the tool and git."""
 import base64
 import email
 import email.policy
 import os
+import shutil
 import socketserver
 import ssl
 import subprocess
@@ -116,6 +117,24 @@ def attached_patch(mail):
     [part] = attachments
     assert (part.get_filename(), part.get_content_type()) == ("review.patch", "text/x-patch")
     return part.get_payload(decode=True)
+
+
+def section(path, line, line_count):
+    """Returns a section of a patch that fills an empty file with copies of one line."""
+    header = f"diff --git a/{path} b/{path}\n--- a/{path}\n+++ b/{path}\n@@ -0,0 +1,{line_count} @@\n"
+    return (header + f"+{line}\n" * line_count).encode()
+
+
+def git(*arguments, input=None, exit_codes=(0,)):
+    """Returns what git prints. On a machine with no git, it skips the script."""
+    if not shutil.which("git"):
+        skip("git isn't installed")
+
+    # Neither the user's settings nor a repository around this one may affect git's answers.
+    env = {"PATH": os.environ["PATH"], "GIT_CONFIG_NOSYSTEM": "1"}
+    result = subprocess.run(["git", *arguments], input=input, env=env, capture_output=True)
+    assert result.returncode in exit_codes, result
+    return result.stdout
 
 
 def self_signed(host):

@@ -3,27 +3,21 @@
 import time
 from pathlib import Path
 
-from harness import Relay, attached_patch, listed_files
+from harness import Relay, attached_patch, listed_files, section
 
 FILES, REVIEWERS = 100_000, 50
-
-
-def section(path, word, line_count):
-    header = f"diff --git a/{path} b/{path}\n--- a/{path}\n+++ b/{path}\n@@ -0,0 +1,{line_count} @@\n"
-    return (header + f"+{word} line of code\n" * line_count).encode()
-
 
 # The author owns all but one of the files too, and gets no mail.
 relay = Relay()
 rules = [f"/d{n}/ me@x.test r{n}@x.test\n" for n in range(REVIEWERS)]
 Path("OWNERS").write_text("* big@x.test\n" + "".join(rules))
 paths = [f"d{n % REVIEWERS}/file{n}.c" for n in range(FILES)]
-sections = [section(path, "one", 20) for path in paths]
+sections = [section(path, "one line of code", 20) for path in paths]
 
 # The second push changes the first file.
-for word in ["one", "two"]:
-    sections[0] = section(paths[0], word, 20)
-    Path("big.diff").write_bytes(b"".join(sections) + section("generated.c", word, 2_000_000))
+for line in ["one line of code", "two line of code"]:
+    sections[0] = section(paths[0], line, 20)
+    Path("big.diff").write_bytes(b"".join(sections) + section("generated.c", line, 2_000_000))
     start = time.monotonic()
     result = relay.push("big", "--patch", "big.diff")
     print(f"{Path('big.diff').stat().st_size} bytes: {time.monotonic() - start:.1f} s")

@@ -1,13 +1,10 @@
 #!/usr/bin/env python3
 """Checks what each pattern matches against git, since patterns are meant to be as in .gitignore."""
 import itertools
-import os
 import re
-import shutil
-import subprocess
 from pathlib import Path
 
-from harness import Relay, skip
+from harness import Relay, git
 
 NAMES = ["a", "b", "A", "ab", "a.c", ".a", "a b", "a-", "#a", "!a", "[a]", "*", "é"]
 PARTS = [
@@ -26,13 +23,7 @@ BYTE_PARTS = [
 ]
 SHAPES = ["{}", "/{}", "{}/", "a/{}", "{}/a", "**/{}", "{}/**", "a/{}/b", "a/{}/"]
 
-if not shutil.which("git"):
-    skip("git isn't installed")
-
-# Neither the user's settings nor a repository around this one may affect git's answers.
-git_env = {"PATH": os.environ["PATH"], "GIT_CONFIG_NOSYSTEM": "1"}
-subprocess.run(["git", "init", "-q", "."], check=True, env=git_env)
-
+git("init", "-q")
 relay = Relay()
 
 
@@ -51,12 +42,11 @@ def compare(parts, names, depths):
         # git's manual says that a** is the same as a*, but before a slash, some versions let it span
         # folders. So git is asked about a*.
         Path(".gitignore").write_text(pattern.replace("a**", "a*") + "\n")
-        ignored = subprocess.run(
-            ["git", "-c", "core.ignoreCase=false", "check-ignore", "--stdin", "-z"],
-            input=b"\0".join(paths), capture_output=True, env=git_env,
+        ignored = git(
+            "-c", "core.ignoreCase=false", "check-ignore", "--stdin", "-z",
+            input=b"\0".join(paths), exit_codes=(0, 1),
         )
-        assert ignored.returncode in (0, 1), ignored
-        expected = set(ignored.stdout.split(b"\0")[:-1])
+        expected = set(ignored.split(b"\0")[:-1])
 
         Path("OWNERS").write_text(f"{pattern} ann@x.test\n")
         preview = relay.push("fix", "--dry-run", "--files-from", "list").stdout
