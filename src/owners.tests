@@ -38,6 +38,13 @@ test "a byte-order mark at the start of a pattern is dropped on any line" {
   expect owners(text, each("a.c", system.decode_file_name(concat([[0xe9], ".c"])))) == "bob@x.test"
 }
 
+test "a pattern loses just one byte-order mark, and the file's own is another" {
+  path = each("a.c", system.decode_file_name(concat([[0xe9], ".c"])))
+  line = "\u{feff}\u{feff}?.c bob@x.test\n"
+  expect owners(line, path) == "bob@x.test"
+  expect owners("\n{line}", path) == "" and owners("\n{line}", "\u{feff}{path}") == "bob@x.test"
+}
+
 test "a file with only blank lines and comments is refused" {
   lines = List.filled_by(each(0..=2), _ => each("\n", " \t\r\n", "# * ann@x.test\n", "  #"))
   expect parse(each("", "\u{feff}") + lines.join("")) fails NoPatterns {}

@@ -1,8 +1,8 @@
 // Leaving out an author who's in the owners file.
 import tasks
-import server/scenarios { CommandResult }
+import server/scenarios { CommandResult, write_file }
 import ./fake_relay { FakeRelay, Mailroom }
-import ./samples { edited, patch_request }
+import ./samples { ann_request, edited, patch_request, release, request }
 import ./setup { archived, check_dry_run, inbox, mailed, push, push_patch, refusal, with_tool }
 
 with FakeRelay = Mailroom.new()
@@ -215,4 +215,20 @@ test "the author's damaged attachment isn't compared with" with scenarios {
     archive: patch_request(1, "me", ["a.c", "b.c"], is_damaged: true)
       + patch_request(2, "ann", ["a.c"]),
   )
+}
+
+test "an archive in a chosen folder says who's been released, beside the author" with scenarios {
+  with_tool(() => {
+    write_file("team/OWNERS", "* ann@x.test\n/db/ bob@x.test\n/ours/ bob@x.test me@x.test\n")
+    write_file("mail/sent.mbox", ann_request + request(2, "bob", "db/u.sql") + release(3, "bob"))
+    expect push("-n fix a.c db/u.sql ours/a --owners team/OWNERS --archive mail") == CommandResult {
+      stdout: """
+        unowned: db/u.sql (already released: bob@x.test)
+        unowned: ours/a (the author's own; already released: bob@x.test)
+        would send request: ann@x.test (1 file)
+          a.c
+
+        """,
+    }
+  })
 }

@@ -1,8 +1,10 @@
 // Which damage to the archive refuses a run, and what isn't damage.
 import server/scenarios { CommandResult, read_file, write_file }
 import ./fake_relay { FakeRelay, Mailroom }
-import ./samples { ann_release, ann_request, edited, reply_entry, request }
-import ./setup { archive_file, archive_text, mailed, pending_file, push, with_tool }
+import ./samples { ann_release, ann_request, edited, held_request, reply_entry, request }
+import ./setup {
+  archive_file, archive_text, check_dry_run, mailed, pending_file, push, refusal, with_tool,
+}
 
 with FakeRelay = Mailroom.new()
 
@@ -231,5 +233,54 @@ test "a damaged pending file stops the run" with scenarios {
   with_tool(() => {
     write_file(pending_file, "[")
     expect push("fix a.c").exit_code == 2 and mailed().is_empty()
+  })
+}
+
+test "a damaged first separator stops just its own change, even below empty lines" with scenarios {
+  with_tool(() => {
+    write_file(archive_file, "\n\n>" + ann_request + request(2, "bob", "a.c", change: "tidy"))
+    expect is_refused_at(push("-n fix a.c"), 9)
+    expect push("-n tidy a.c") == CommandResult {
+      stdout: "would send request: ann@x.test (1 file)\n  a.c\nwould send release: bob@x.test\n",
+    }
+  })
+}
+
+test "other text above the first separator stops every change" with scenarios {
+  with_tool(() => {
+    write_file(archive_file, "Things to do\n\n" + ann_request)
+    result = push("-n tidy a.c")
+    expect result.exit_code == 2 and result.stdout == ""
+    expect result.stderr.starts_with("review-mail: {archive_file}: ")
+  })
+}
+
+test "a header that's cut short isn't damage if its message is archived further on" with scenarios {
+  torn = ann_release.cut_text("X-Review-Reviewer:").0
+  check_dry_run(
+    "fix a.c",
+    CommandResult { stdout: "unowned: a.c (already released: ann@x.test)\n" },
+    archive: "{ann_request}{torn}\n\n{reply_entry}{ann_release}",
+  )
+}
+
+test "a damaged header that spells the field oddly is named by its first line" with scenarios {
+  with_tool(() => {
+    odd = ann_release.replace("X-Review-Change:", "X-Review-Change :")
+    write_file(archive_file, ann_request + odd)
+    expect push("fix a.c").stdout == "unowned: a.c (already released: ann@x.test)\n"
+    write_file(archive_file, ann_request + odd.replace("X-Review-Kind:", "X-Lost:"))
+    expect is_refused_at(push("fix a.c"), 19)
+  })
+}
+
+test "a damaged held message refuses the run, with no line to name" with scenarios {
+  reason = "a message about this change has a missing or damaged header"
+  with_tool(() => {
+    write_file(pending_file, held_request(1, "ann", "a.c", 0).replace("X-Review-Kind:", "X-Lost:"))
+    expect push("-n fix a.c") == refusal(reason)  // There's no sent.mbox yet.
+    for options in ["", "-n"] {
+      expect push("fix a.c {options}") == refusal("{archive_file}: {reason}")
+    }
   })
 }

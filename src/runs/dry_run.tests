@@ -118,3 +118,28 @@ test "whatever failed in one run, a dry run names what the next one sends" with 
     check_dry_run_agrees("fix db/a b.md d.lock")
   })
 }
+
+test "a confirmed message counts as sent and isn't repeated, even with no sent.mbox"
+    with scenarios {
+  with_tool(() => {
+    write_file(pending_file, held_request(1, "ann", "a.c", 0, is_confirmed: true))
+    expect push("-n fix --allow-empty")
+      == CommandResult { stdout: "would send release: ann@x.test\n" }
+  })
+}
+
+test "another change's held message is shown, and has no say in this one's marks" with scenarios {
+  with_tool(() => {
+    write_file(archive_file, ann_request)
+    write_file(pending_file, held_request(2, "bob", "a.c", ann_request.size, change: "tidy"))
+    patch = "diff --git a/a.c b/a.c\nold mode 100644\nnew mode 100755\n"
+    expect push("-n fix --patch -", input: patch) == CommandResult {
+      stdout: """
+        would resend: bob@x.test
+        would send request: ann@x.test (1 file, 55 bytes)
+          a.c (new)
+
+        """,
+    }
+  })
+}

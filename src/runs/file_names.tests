@@ -62,3 +62,21 @@ test "a short name has the same effect as an argument and in a list" with scenar
     expect push("-n fix a.c '{name}'") == push("-n fix --files-from list")
   })
 }
+
+test "files keep the order of the arguments and then of each list" with scenarios {
+  with_tool("* ann@x.test\n\u{feff}caf?.c bob@x.test\n", () => {
+    write_file("list", "./a.c\n\n\"caf\\351.c\"\n")
+    expect push("-n fix b.c --files-from list --files-from -", input: "cafe.c\na.c\n")
+      == CommandResult {
+        stdout: """
+          would send request: ann@x.test (2 files)
+            b.c
+            a.c
+          would send request: bob@x.test (2 files)
+            "caf\\351.c"
+            cafe.c
+
+          """,
+      }
+  })
+}

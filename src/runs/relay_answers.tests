@@ -70,6 +70,22 @@ test "a relay that refuses the session is only tried once" with scenarios {
   })
 }
 
+test "a relay that goes silent during the envelope is only tried once" with scenarios {
+  with_tool(() => {
+    // Its fourth reply is to the recipient.
+    result = simulate(replay: "stalled(port_2525_reply, 4)", () => push(three_requests))
+    expect result == CommandResult {
+      exit_code: 1,
+      stderr: """
+        review-mail: request to ann@x.test: the peer timed out
+        review-mail: request to bob@x.test: not tried
+        review-mail: request to cy@x.test: not tried
+
+        """,
+    }
+  })
+}
+
 test "any answer but a confirmation or a refusal leaves the message held" with scenarios {
   with_tool(() => {
     FakeRelay.set_answer("bob@x.test", each(:lose_message, :hang_up, :garble))
