@@ -5,25 +5,15 @@
 // if this one can't.
 import io
 import json { Json }
-import system
 import extra/mbox
-import extra/mime
-import ./messages { DamagedMessage, Outgoing }
-import ./owners { Reviewer }
-import ./planning { Sent }
+import ./history { Damaged, History, read_history }
+import ./messages { Outgoing }
 
 // `offset` is where the message's entry belongs in sent.mbox. `is_confirmed` is set once the relay
 // is known to have taken the message, which is then never sent again.
 data Pending { outgoing: Outgoing, offset: Size, is_confirmed: Bool = false }
 
 Pending is Json { is_saved = true }
-
-// One of the folder's files has something in it that this tool can't have written.
-pub data Damaged { file: Text, reason: Text }
-
-Damaged is Shown {
-  fn text(self) -> LogLine { system.unquoted_line("{@file}: {@reason}") }
-}
 
 // While one run has the archive open, others wait, so no two can plan from the same history.
 // `turn` locks the folder, since the log's own lock is lost if a mail program replaces sent.mbox.
@@ -63,30 +53,9 @@ pub fn Archive.hide_from_git(self) {
   }
 }
 
-// The messages about one change, oldest first. Only each reviewer's last request is kept whole.
-pub data History { sent: List<Sent> = [], last_requests: Map<Reviewer, List<u8>> = Map() }
-
-// Adds the next message, if it's about this change.
-fn History.add(edit self, take message: List<u8>, change_name: Str) {
-  // A request takes the place of its own reviewer's last one, and nothing else does.
-  claim every reviewer: Reviewer {
-    if messages.recognize(old message, change_name) returns some(found)
-        and found.kind is :request
-        and found.to == reviewer {
-      @last_requests.get(reviewer) == old message
-    } else {
-      @last_requests.get(reviewer) == (old @last_requests).get(reviewer)
-    }
-  }
-
-  sent = messages.recognize(message, change_name) else return
-  if sent.kind is :request { @last_requests[sent.to] = message }
-  @sent.push(sent)
-}
-
 // A held message counts as sent, so the caller has to see it through before sending any other.
 pub fn Archive.history(self, change_name: Str) -> History {
-  read_history(@log.file, read_pending(@folder), change_name)
+  look(@log.file, @folder, change_name).history
 }
 
 // What a run would find: `Archive.history`, and the message that `Archive.recover` would return.
@@ -95,96 +64,30 @@ pub data Snapshot { history: History, to_resend: Outgoing? }
 // Creates and changes nothing.
 pub fn peek(folder: Path, change_name: Str) -> Snapshot {
   file = io.open(mbox_path(folder)) catch io.Error { reason: :missing, .. } {
-    held = read_pending(folder) else return Snapshot { history: History {}, to_resend: none }
-    var history = History {}
-    history.add(held.outgoing.text.bytes, change_name)
-    return Snapshot { history, to_resend: if held.is_confirmed { none } else { held.outgoing } }
+    return look(none, folder, change_name)
   }
 
   file.lock(shared: true)
-  pending = read_pending(folder)
+  look(file, folder, change_name)
+}
+
+// `file` is none if there's no sent.mbox, which only a dry run can find.
+fn look(file: read io.File?, folder: Path, change_name: Str) -> Snapshot {
+  size = file?.size() else 0
+  held = read_pending(folder)
+    else return Snapshot { history: read_history(file, size, none, change_name), to_resend: none }
+
+  // The held message is read once, and from a copy that's whole.
+  reached = progress(file, held)
+  text = held.outgoing.text.bytes
   Snapshot {
-    history: read_history(file, pending, change_name),
-    to_resend: match pending {
-      some(held) if progress(file, held) is :unconfirmed => held.outgoing
-      else => none
+    history: match reached {
+      :unconfirmed | :confirmed => read_history(file, size, text, change_name)
+      :entry_at_end => read_history(file, held.offset, text, change_name)
+      :entry_buried => read_history(file, size, none, change_name)
     },
+    to_resend: if reached is :unconfirmed { held.outgoing } else { none },
   }
-}
-
-fn read_history(file: io.File, pending: Pending?, change_name: Str) -> History {
-  end = if pending is some(held) and ends_with_entry(file, held) {
-    held.offset
-  } else {
-    file.size()
-  }
-
-  var reader = mbox.Reader.new(), at: Size = 0, first_chunk = some(copy preamble.bytes)
-  var history = History {}, damage = List<Damage>()
-  reader.max_message_bytes = system.no_limit  // Whatever was sent has to be read back.
-  {
-    loop {
-      entry_at = reader.offset()
-      message = reader.next(() => first_chunk.take() else next_chunk(file, edit at, end)) else break
-      if entry_at == 0 and not can_precede_mail(message.bytes) { fail mbox.FormatError {} }
-      excuse_torn_copies(edit damage, message.bytes)
-      history.add(message.bytes, change_name) catch found {
-        damage.push(Damage { entry_at, found })
-      }
-    }
-
-    if pending is some(held) and not has_buried_entry(file, held) {
-      excuse_torn_copies(edit damage, held.outgoing.text.bytes)
-      history.add(held.outgoing.text.bytes, change_name)
-    }
-  } catch e {
-    if e is io.Error(cause) { fail cause }
-    fail Damaged { file: file.name, reason: "{e}" }
-  }
-
-  if damage.first() is some(first) {
-    fail Damaged { file: file.name, reason: "line {first.line_number(file)}: {first.found}" }
-  }
-
-  history
-}
-
-// A separator and an empty header, which are read before the file's own bytes. So if the file's
-// first separator is damaged, its message becomes part of a body, as any other's would.
-const preamble = "From -\n\n"
-
-// Any other text above the first separator means that the file isn't an archive at all.
-fn can_precede_mail(text: [u8]) -> Bool {
-  text.trim().is_empty() or messages.has_change_field(text)
-}
-
-// `entry_at` is the offset of the damaged message's separator, counting the preamble.
-data Damage { entry_at: Size, found: DamagedMessage }
-
-fn Damage.line_number(self, file: io.File) -> Int {
-  if @entry_at == 0 { return @found.lines_above }  // The first of those is the preamble's.
-  var separator_line = 1
-  file.read_with(max_bytes: @entry_at - preamble.size, chunk => {
-    separator_line += chunk.count(byte => byte == '\n')
-  })
-
-  separator_line + 1 + @found.lines_above
-}
-
-// A crash can leave the start of an entry, which stays if other mail is added before recovery. That
-// isn't damage, since the message itself is still held, or has been archived further on.
-fn excuse_torn_copies(edit damage: List<Damage>, message: [u8]) {
-  if damage.is_empty() { return }
-  id = messages.id_of(mime.Headers.parse(message)) else return
-  damage.retain(earlier => earlier.found.torn_id != id)
-}
-
-fn next_chunk(file: io.File, edit at: Size, end: Size) -> List<u8>? {
-  if at >= end { return none }
-  left = end - at
-  var chunk = try file.next_at(edit at)
-  chunk.truncate(left)
-  chunk
 }
 
 fn read_pending(folder: Path) -> Pending? {
@@ -249,9 +152,12 @@ fn has_buried_entry(file: io.File, held: Pending) -> Bool {
 // relay has confirmed, so only an unconfirmed message is sent again.
 type Progress = unconfirmed | confirmed | entry_at_end | entry_buried
 
-fn progress(file: io.File, held: Pending) -> Progress {
-  if ends_with_entry(file, held) { return :entry_at_end }
-  if has_buried_entry(file, held) { return :entry_buried }
+fn progress(file: read io.File?, held: Pending) -> Progress {
+  if file is some(archived) {
+    if ends_with_entry(archived, held) { return :entry_at_end }
+    if has_buried_entry(archived, held) { return :entry_buried }
+  }
+
   if held.is_confirmed { :confirmed } else { :unconfirmed }
 }
 

@@ -5,9 +5,10 @@
 import cli
 import io
 import settings
-import ./archive { Archive, History, peek }
+import ./archive { Archive, peek }
 import ./changed_files { FilePath }
 import ./delivery { letter_line, send_letters, warn }
+import ./history { History, attached_sections }
 import ./messages { Author, Change, ChangeName }
 import ./owners { Rule }
 import ./patch { Section }
@@ -252,14 +253,14 @@ fn run(options: Options) -> u8 {
 fn earlier_sections(letter: Letter, history: History) -> List<Section> {
   claim if succeeds and letter.kind is :request {
     match history.last_requests.get(letter.to) {
-      some(message) => messages.attached_sections(message) == result
+      some(message) => attached_sections(message) == result
       none => result.is_empty()
     }
   }
 
   if letter.kind is :release { return [] }
   message = history.last_requests.get(letter.to) else return []
-  messages.attached_sections(message) else fail InvalidInput {
+  attached_sections(message) else fail InvalidInput {
     message: "in the archive, the last request to {letter.to} has a damaged attachment",
   }
 }

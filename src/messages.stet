@@ -1,10 +1,8 @@
-// Writes a letter as a mail message, and recognizes that message when it's read from the archive.
+// Writes a letter as a mail message.
 import smtp
-import extra/mime
 import ./changed_files { FilePath }
 import ./owners { Reviewer }
-import ./patch { Section }
-import ./planning { Kind, Letter, Mark, Sent }
+import ./planning { Letter, Mark }
 
 // Reruns read the name back from a header, which would drop a byte-order mark at its start.
 pub type ChangeName = Text
@@ -37,11 +35,11 @@ pub data Change { name: ChangeName, author: Author }
 pub data Outgoing { sender: Author, to: Reviewer, date: Moment, text: Text }
 
 // Reruns find their threads by these fields, so existing archives depend on the names.
-const change_field = "X-Review-Change"
-const reviewer_field = "X-Review-Reviewer"
-const kind_field = "X-Review-Kind"
+pub const change_field = "X-Review-Change"
+pub const reviewer_field = "X-Review-Reviewer"
+pub const kind_field = "X-Review-Kind"
 
-const attachment_name = "review.patch"
+pub const attachment_name = "review.patch"
 
 pub fn compose(change: Change, letter: Letter, now: Moment, unique_id: Str) -> Outgoing {
   claim if succeeds { result.to == letter.to and result.sender == change.author }
@@ -155,109 +153,4 @@ fn opening(name: Str, letter: Letter) -> Text {
 
       """
   }
-}
-
-// A line names the change, but isn't part of a sound header. `lines_above` counts the message's
-// lines before it. `torn_id` is its Message-ID, if it looks like what a crash leaves: it stops
-// within its header, or has zeros for what never reached the disk.
-pub data DamagedMessage { lines_above: Size, torn_id: Text? }
-
-DamagedMessage is Shown {
-  fn text(self) -> LogLine {
-    "a message about this change has a missing or damaged header"
-  }
-}
-
-// Returns none for a message about another change, or one that this tool didn't write. A damaged
-// separator hides one message in another, so every line is searched, and not just the header.
-pub fn recognize(message: [u8], change_name: Str) -> Sent? {
-  headers = mime.Headers.parse(message)
-  var naming = lines_naming(message, change_name), sent: Sent? = none
-  if headers.get_text(change_field) == change_name {
-    // A header can spell the field in odd ways that the search doesn't know, as `Name : value`.
-    own_line = if naming.first() is some(at) and at < headers.raw.size {
-      naming.remove(0)
-    } else {
-      0
-    }
-
-    sent = some(read_sent(headers) else fail damage_at(message, own_line))
-  }
-
-  if naming.first() is some(at) { fail damage_at(message, at) }
-  sent
-}
-
-fn damage_at(message: [u8], at: Size) -> DamagedMessage {
-  is_torn = message.has(0) or not message.trim_end().lines().any(line => line.is_empty())
-  DamagedMessage {
-    lines_above: message[..at].count(byte => byte == '\n'),
-    torn_id: if is_torn { id_of(mime.Headers.parse(message)) } else { none },
-  }
-}
-
-pub fn id_of(headers: mime.Headers) -> Text? {
-  mime.parse_message_ids(try headers.get("Message-ID")).first()
-}
-
-fn read_sent(headers: mime.Headers) -> Sent? {
-  to = try Reviewer.parse(try headers.get_text(reviewer_field))
-  mailboxes = mime.parse_mailboxes_strict(try headers.get("To")) catch _ { return none }
-  [mailbox] = mailboxes else return none
-  if Reviewer.parse(mailbox.address) != to or headers.get("Content-Type") is none { return none }
-  Sent { to, kind: try Kind.from_name(try headers.get_text(kind_field)), id: try id_of(headers) }
-}
-
-const change_prefix = "{change_field}:"
-
-pub fn has_change_field(text: [u8]) -> Bool { text.contains("\n{change_prefix}") }
-
-// Returns the offset of each line that begins X-Review-Change: and names this change.
-fn lines_naming(message: [u8], change_name: Str) -> List<Size> {
-  var found = List<Size>(), at: Size = 0
-  for line in message.split('\n') {
-    if line.starts_with_no_case_ascii(change_prefix)
-        and not ends_with_soft_break(message[..at])
-        and has_value(message[at + change_prefix.size..], change_name) {
-      found.push(at)
-    }
-
-    at += line.size + 1
-  }
-
-  found
-}
-
-// This tool wraps a long line of its text with an =, so any part of a name can begin the next.
-fn ends_with_soft_break(text: [u8]) -> Bool {
-  (text.ends_with("=\n") or text.ends_with("=\r\n"))
-    and has_change_field(text)
-    and text.contains("\nContent-Transfer-Encoding: quoted-printable")
-}
-
-// Returns whether the field whose value begins `text` has this one. A value may be folded over
-// several lines. An empty line among them may be its end or may be damage, so it's read both ways.
-fn has_value(text: [u8], wanted: Str) -> Bool {
-  var value = List<u8>(), is_unbroken = true
-  for index, line in text.split('\n') {
-    if index > 0 and line.trim().is_empty() {
-      if is_unbroken and mime.decode_header_text(value.trim()) == wanted { return true }
-      is_unbroken = false
-    } else if index == 0 or line[0] is ' ' | '\t' {
-      value.extend(line.trim_end_chars("\r"))
-    } else {
-      break
-    }
-  }
-
-  mime.decode_header_text(value.trim()) == wanted
-}
-
-// Returns the sections in a request's attachment, if it has one, or none if they can't all be read.
-pub fn attached_sections(message: [u8]) -> List<Section>? {
-  (root, problems) = mime.parse(message, mime.Limits {})
-  if not problems.is_empty() { return none }
-  files = root.attachments()
-  file = files.first_where(part => part.headers.file_name() == attachment_name) else return some([])
-  patch.parse(file.decoded_body_strict()) catch _ { none }
 }
