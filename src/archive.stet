@@ -73,8 +73,9 @@ pub fn peek(folder: Path, change_name: Str) -> Snapshot {
 
 // `file` is none if there's no sent.mbox, which only a dry run can find.
 fn look(file: read io.File?, folder: Path, change_name: Str) -> Snapshot {
+  pending = read_pending(folder)
   size = file?.size() else 0
-  held = read_pending(folder)
+  held = pending
     else return Snapshot { history: read_history(file, size, none, change_name), to_resend: none }
 
   // The held message is read once, and from a copy that's whole.

@@ -3,17 +3,22 @@ import io
 import system
 import extra/mbox
 import extra/mime
+import ./entries { Entry, Place, for_each_entry }
 import ./messages { attachment_name, change_field, kind_field, reviewer_field }
 import ./owners { Reviewer }
 import ./patch { Section }
 import ./planning { Kind, Sent }
 
-// One of the folder's files has something in it that this tool can't have written.
-pub data Damaged { file: Text, reason: Text }
+// The archive has something in it that this tool can't have written.
+pub data Damaged { file: Text?, reason: Text }
 
 Damaged is Shown {
-  fn text(self) -> LogLine { system.unquoted_line("{@file}: {@reason}") }
+  fn text(self) -> LogLine {
+    system.unquoted_line(if @file is some(name) { "{name}: {@reason}" } else { @reason })
+  }
 }
+
+const damaged_header = "a message about this change has a missing or damaged header"
 
 // The messages about one change, oldest first. Only each reviewer's last request is kept whole.
 pub data History { sent: List<Sent> = [], last_requests: Map<Reviewer, List<u8>> = Map() }
@@ -36,88 +41,70 @@ fn History.add(edit self, take message: List<u8>, change_name: Str) {
   @sent.push(sent)
 }
 
-// Reads the file's first `end` bytes, and then the held message.
-pub fn read_history(archived: read io.File?, end: Size, held: [u8]?, change_name: Str) -> History {
-  file = archived else {
-    var alone = History {}
-    if held is some(message) { alone.add(message, change_name) }
-    return alone
+// Reads the first `end` bytes of sent.mbox, if there is one, and then the held message.
+pub fn read_history(file: read io.File?, end: Size, held: [u8]?, change_name: Str) -> History {
+  var search = Search { change_name }
+  if file is some(archived) { search.add_file(archived, end) }
+  if held is some(message) {
+    search.add(message) catch _ { fail Damaged { file: file?.name, reason: damaged_header } }
   }
 
-  var reader = mbox.Reader.new(), at: Size = 0, first_chunk = some(copy preamble.bytes)
-  var history = History {}, damage = List<Damage>()
-  reader.max_message_bytes = system.no_limit  // Whatever was sent has to be read back.
-  {
-    loop {
-      entry_at = reader.offset()
-      message = reader.next(() => first_chunk.take() else next_chunk(file, edit at, end)) else break
-      if entry_at == 0 and not can_precede_mail(message.bytes) { fail mbox.FormatError {} }
-      excuse_torn_copies(edit damage, message.bytes)
-      history.add(message.bytes, change_name) catch found {
-        damage.push(Damage { entry_at, found })
-      }
-    }
+  if file is some(archived) { search.refuse_stray_lines(archived) }
+  search.history
+}
 
-    if held is some(message) {
-      excuse_torn_copies(edit damage, message)
-      history.add(message, change_name)
-    }
-  } catch e {
+// What's been found so far. A stray line is kept until the end, as a later message may excuse it.
+type Search {
+  change_name: Str,
+  history: History = History {},
+  strays: List<(Place, StrayLine)> = [],
+}
+
+fn Search.add_file(edit self, file: io.File, end: Size) {
+  for_each_entry(file, end, entry => @add_entry(entry)) catch e {
     if e is io.Error(cause) { fail cause }
     fail Damaged { file: file.name, reason: "{e}" }
   }
-
-  if damage.first() is some(first) {
-    fail Damaged { file: file.name, reason: "line {first.line_number(file)}: {first.found}" }
-  }
-
-  history
 }
 
-// A separator and an empty header, which are read before the file's own bytes. So if the file's
-// first separator is damaged, its message becomes part of a body, as any other's would.
-const preamble = "From -\n\n"
+fn Search.add_entry(edit self, take entry: Entry) {
+  Entry { message, place } = take entry
+  if place is :above_first_separator and not can_precede_mail(message) { fail mbox.FormatError {} }
+  @add(message) catch stray { @strays.push((place, stray)) }
+}
 
 // Any other text above the first separator means that the file isn't an archive at all.
 fn can_precede_mail(text: [u8]) -> Bool { text.trim().is_empty() or has_change_field(text) }
 
-// `entry_at` is the offset of the damaged message's separator, counting the preamble.
-data Damage { entry_at: Size, found: DamagedMessage }
-
-fn Damage.line_number(self, file: io.File) -> Int {
-  if @entry_at == 0 { return @found.lines_above }  // The first of those is the preamble's.
-  var separator_line = 1
-  file.read_with(max_bytes: @entry_at - preamble.size, chunk => {
-    separator_line += chunk.count(byte => byte == '\n')
-  })
-
-  separator_line + 1 + @found.lines_above
+fn Search.add(edit self, take message: List<u8>) {
+  @excuse_torn_copies(message)
+  @history.add(message, @change_name)
 }
 
 // A crash can leave the start of an entry, which stays if other mail is added before recovery. That
 // isn't damage, since the message itself is still held, or has been archived further on.
-fn excuse_torn_copies(edit damage: List<Damage>, message: [u8]) {
-  if damage.is_empty() { return }
+fn Search.excuse_torn_copies(edit self, message: [u8]) {
+  if @strays.is_empty() { return }
   id = id_of(mime.Headers.parse(message)) else return
-  damage.retain(earlier => earlier.found.torn_id != id)
+  @strays.retain(((_, stray)) => stray.torn_id != id)
 }
 
-fn next_chunk(file: io.File, edit at: Size, end: Size) -> List<u8>? {
-  if at >= end { return none }
-  left = end - at
-  var chunk = try file.next_at(edit at)
-  chunk.truncate(left)
-  chunk
+fn Search.refuse_stray_lines(self, file: io.File) {
+  (place, stray) = @strays.first() else return
+  line_number = place.line_number(file, stray.lines_above)
+  fail Damaged { file: file.name, reason: "line {line_number}: {damaged_header}" }
 }
 
-// A line names the change, but isn't part of a sound header. `lines_above` counts the message's
-// lines before it. `torn_id` is its Message-ID, if it looks like what a crash leaves: it stops
-// within its header, or has zeros for what never reached the disk.
-data DamagedMessage { lines_above: Size, torn_id: Text? }
+// A line that names the change, but isn't part of a sound header. `lines_above` counts its
+// message's lines before it. `torn_id` is that message's id, if it looks like what a crash leaves:
+// it stops within its header, or has zeros for what never reached the disk.
+data StrayLine { lines_above: Size, torn_id: Text? }
 
-DamagedMessage is Shown {
-  fn text(self) -> LogLine {
-    "a message about this change has a missing or damaged header"
+fn StrayLine.at(message: [u8], offset: Size) -> StrayLine {
+  is_torn = message.has(0) or not message.trim_end().lines().any(line => line.is_empty())
+  StrayLine {
+    lines_above: message[..offset].count(byte => byte == '\n'),
+    torn_id: if is_torn { id_of(mime.Headers.parse(message)) } else { none },
   }
 }
 
@@ -125,28 +112,19 @@ DamagedMessage is Shown {
 // separator hides one message in another, so every line is searched, and not just the header.
 fn recognize(message: [u8], change_name: Str) -> Sent? {
   headers = mime.Headers.parse(message)
-  var naming = lines_naming(message, change_name), sent: Sent? = none
-  if headers.get_text(change_field) == change_name {
-    // A header can spell the field in odd ways that the search doesn't know, as `Name : value`.
-    own_line = if naming.first() is some(at) and at < headers.raw.size {
-      naming.remove(0)
-    } else {
-      0
-    }
-
-    sent = some(read_sent(headers) else fail damage_at(message, own_line))
+  naming = lines_naming(message, change_name)
+  if headers.get_text(change_field) != change_name {
+    line = naming.first() else return none
+    fail StrayLine.at(message, line)
   }
 
-  if naming.first() is some(at) { fail damage_at(message, at) }
-  sent
-}
-
-fn damage_at(message: [u8], at: Size) -> DamagedMessage {
-  is_torn = message.has(0) or not message.trim_end().lines().any(line => line.is_empty())
-  DamagedMessage {
-    lines_above: message[..at].count(byte => byte == '\n'),
-    torn_id: if is_torn { id_of(mime.Headers.parse(message)) } else { none },
-  }
+  // The search misses a field that's spelled in an odd way, such as `Name : value`. If such a
+  // header is damaged, its first line is blamed.
+  own_line = naming.first_where(offset => offset < headers.raw.size)
+  first_line: Size = 0
+  sent = read_sent(headers) else fail StrayLine.at(message, own_line else first_line)
+  other_line = naming.first_where(offset => offset != own_line) else return sent
+  fail StrayLine.at(message, other_line)
 }
 
 fn id_of(headers: mime.Headers) -> Text? {

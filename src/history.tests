@@ -32,12 +32,11 @@ test "a name that a header has to encode or fold is recognized" {
 test "other mail is skipped, but a damaged message about the change is refused" {
   reply = "Subject: Re: [review] fix\n\n> X-Review-Change: fix\n"
   expect recognize(reply, "fix") is none
-  expect recognize(reply.replace("> ", ""), "fix") fails DamagedMessage { lines_above: 2, .. }
+  expect recognize(reply.replace("> ", ""), "fix") fails StrayLine { lines_above: 2, .. }
   lost = each("Message-ID", reviewer_field, kind_field)
-  expect recognize(
-    written("fix", request([])).replace(lost, "X-Lost"),
-    "fix",
-  ) fails DamagedMessage { .. }
+  expect recognize(written("fix", request([])).replace(lost, "X-Lost"), "fix") fails StrayLine {
+    ..,
+  }
 }
 
 test "a thread can be continued, whatever its author's and reviewer's addresses are" {
