@@ -7,7 +7,7 @@ import ./entries { Entry, Place, for_each_entry }
 import ./messages { attachment_name, change_field, kind_field, reviewer_field }
 import ./owners { Reviewer }
 import ./patch { Section }
-import ./planning { Kind, Sent }
+import ./planning { Kind, Letter, Sent }
 
 // The archive has something in it that this tool can't have written.
 pub data Damaged { file: Text?, reason: Text }
@@ -39,6 +39,23 @@ fn History.add(edit self, take message: List<u8>, change_name: Str) {
   sent = recognize(message, change_name) else return
   if sent.kind is :request { @last_requests[sent.to] = message }
   @sent.push(sent)
+}
+
+// Returns the sections that a letter's files are to be compared with.
+pub fn History.earlier_sections(self, letter: Letter) -> List<Section> {
+  claim if succeeds and letter.kind is :request {
+    match @last_requests.get(letter.to) {
+      some(message) => attached_sections(message) == result
+      none => result.is_empty()
+    }
+  }
+
+  if letter.kind is :release { return [] }
+  message = @last_requests.get(letter.to) else return []
+  attached_sections(message) else fail Damaged {
+    file: none,
+    reason: "in the archive, the last request to {letter.to} has a damaged attachment",
+  }
 }
 
 // Reads the first `end` bytes of sent.mbox, if there is one, and then the held message.
@@ -185,7 +202,7 @@ fn has_value(text: [u8], wanted: Str) -> Bool {
 }
 
 // Returns the sections in a request's attachment, if it has one, or none if they can't all be read.
-pub fn attached_sections(message: [u8]) -> List<Section>? {
+fn attached_sections(message: [u8]) -> List<Section>? {
   (root, problems) = mime.parse(message, mime.Limits {})
   if not problems.is_empty() { return none }
   files = root.attachments()

@@ -8,13 +8,12 @@ import settings
 import ./archive { Archive, peek }
 import ./changed_files { FilePath }
 import ./delivery { letter_line, send_letters, warn }
-import ./history { History, attached_sections }
 import ./messages { Author, Change, ChangeName }
 import ./owners { Rule }
-import ./patch { Section }
-import ./planning { Letter, UnownedFile, has_no_repeats }
+import ./patch
+import ./planning { UnownedFile, has_no_repeats }
 import ./relay { Login, Relay, Transfer }
-import ./shares { ByteLimit, Diff }
+import ./shares { ByteLimit, Diff, with_shares }
 
 // Every message goes through `deliver`, whose claims say that it's saved first. It's either one of
 // the plan's, or the one that an earlier run left held.
@@ -249,51 +248,15 @@ fn run(options: Options) -> u8 {
   if send(relay, folder, is_default_folder, change, rules, paths, diff) { 0 } else { exit_not_sent }
 }
 
-// Returns the sections that a letter's files are to be compared with.
-fn earlier_sections(letter: Letter, history: History) -> List<Section> {
-  claim if succeeds and letter.kind is :request {
-    match history.last_requests.get(letter.to) {
-      some(message) => attached_sections(message) == result
-      none => result.is_empty()
-    }
-  }
-
-  if letter.kind is :release { return [] }
-  message = history.last_requests.get(letter.to) else return []
-  attached_sections(message) else fail InvalidInput {
-    message: "in the archive, the last request to {letter.to} has a damaged attachment",
-  }
-}
-
-// Gives each request its share of the diff, if there is one.
-fn with_shares(letters: [Letter], diff: Diff?, history: History) -> List<Letter> {
-  claim if succeeds {
-    match diff {
-      some(given) => result.size == letters.size and every at, letter in letters {
-        earlier_sections(letter, history) returns earlier
-          and result[at] == shares.attach(letter, given, earlier)
-      }
-      none => result == letters
-    }
-  }
-
-  // Nobody gets a kind of letter that wasn't planned for them.
-  claim if succeeds {
-    every shared in result {
-      any letter in letters { letter.to == shared.to and letter.kind == shared.kind }
-    }
-  }
-
-  given = diff else return copy letters
-  letters.map(letter => shares.attach(letter, given, earlier_sections(letter, history)))
-}
-
 fn preview(folder: Path, change: Change, rules: [Rule], paths: [FilePath], diff: Diff?) {
   proved require has_no_repeats(paths)
 
   snapshot = peek(folder, change.name) catch e { fail InvalidInput { message: "{e}" } }
   plan = planning.plan(rules, paths, snapshot.history.sent, change.author.as_reviewer())
-  letters = with_shares(plan.letters, diff, snapshot.history)
+  letters = with_shares(plan.letters, diff, snapshot.history) catch e {
+    fail InvalidInput { message: "{e}" }
+  }
+
   report_unowned(plan.unowned)
   if snapshot.to_resend is some(outgoing) { Console.print("would resend: {outgoing.to}") }
   for letter in letters {
@@ -345,7 +308,10 @@ fn send(
 
   history = archive.history(change.name) catch e { fail InvalidInput { message: "{e}" } }
   plan = planning.plan(rules, paths, history.sent, change.author.as_reviewer())
-  letters = with_shares(plan.letters, diff, history)
+  letters = with_shares(plan.letters, diff, history) catch e {
+    fail InvalidInput { message: "{e}" }
+  }
+
   report_unowned(plan.unowned)
   send_letters(relay, edit archive, change, letters)
 }

@@ -1,5 +1,6 @@
 // Gives each request its reviewer's share of the diff, and says what's different since their last.
 import ./changed_files { FilePath }
+import ./history { History }
 import ./patch { Section }
 import ./planning { Letter, Mark }
 
@@ -35,8 +36,31 @@ spec fn is_true_mark(mark: Mark, path: FilePath, now: [Section], earlier: [Secti
   }
 }
 
+// Gives each request its share of the diff, if there is one.
+pub fn with_shares(letters: [Letter], diff: Diff?, history: History) -> List<Letter> {
+  claim if succeeds {
+    match diff {
+      some(given) => result.size == letters.size and every at, letter in letters {
+        history.earlier_sections(letter) returns earlier
+          and result[at] == attach(letter, given, earlier)
+      }
+      none => result == letters
+    }
+  }
+
+  // Nobody gets a kind of letter that wasn't planned for them.
+  claim if succeeds {
+    every shared in result {
+      any letter in letters { letter.to == shared.to and letter.kind == shared.kind }
+    }
+  }
+
+  given = diff else return copy letters
+  letters.map(letter => attach(letter, given, history.earlier_sections(letter)))
+}
+
 // `earlier` is what was attached to the last request that this reviewer was sent.
-pub fn attach(take letter: Letter, diff: Diff, earlier: [Section]) -> Letter {
+fn attach(take letter: Letter, diff: Diff, earlier: [Section]) -> Letter {
   // A release stays as it is, and a request keeps its reviewer, its files and its thread.
   claim if (old letter).kind is :release { result == old letter }
   claim result == Letter { ..old letter, attachment: result.attachment, marks: result.marks }
