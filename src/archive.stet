@@ -15,40 +15,46 @@ data Pending { outgoing: Outgoing, offset: Size, is_confirmed: Bool = false }
 
 Pending is Json { is_saved = true }
 
+// The default folder is inside the user's checkout, so it has to be hidden from git.
+pub data Folder { path: Path, is_default: Bool }
+
+pub fn Folder.chosen_or_default(chosen: Path?) -> Folder {
+  Folder { path: chosen else ".review-mail", is_default: chosen is none }
+}
+
 // While one run has the archive open, others wait, so no two can plan from the same history.
 // `turn` locks the folder, since the log's own lock is lost if a mail program replaces sent.mbox.
-// `is_default` is set if the user didn't choose the folder, which is then inside their checkout.
-pub unique type Archive { folder: Path, is_default: Bool, turn: io.Lock, log: io.Appender }
+pub unique type Archive { folder: Folder, turn: io.Lock, log: io.Appender }
 
-fn mbox_path(folder: Path) -> Path { "{folder}/sent.mbox" }
-fn pending_path(folder: Path) -> Path { "{folder}/pending.json" }
-fn ignore_path(folder: Path) -> Path { "{folder}/.gitignore" }
+fn mbox_path(folder: Folder) -> Path { "{folder.path}/sent.mbox" }
+fn pending_path(folder: Folder) -> Path { "{folder.path}/pending.json" }
+fn ignore_path(folder: Folder) -> Path { "{folder.path}/.gitignore" }
 
 // What pending.json becomes if the relay confirms. It's never read, so it's harmless after a crash.
-fn draft_path(folder: Path) -> Path { "{folder}/pending.draft" }
+fn draft_path(folder: Folder) -> Path { "{folder.path}/pending.draft" }
 
 pub spec fn Archive.is_untouched(self) -> Bool { @log.added.is_empty() }
 
-pub fn Archive.open(folder: Path, is_default: Bool) -> Archive {
+pub fn Archive.open(folder: Folder) -> Archive {
   claim if succeeds { result.is_untouched() }
 
-  io.make_folders(folder)
-  turn = io.lock("{folder}/")
-  Archive { folder, is_default, turn, log: io.open_appender(mbox_path(folder)) }
+  io.make_folders(folder.path)
+  turn = io.lock("{folder.path}/")
+  Archive { folder, turn, log: io.open_appender(mbox_path(folder)) }
 }
 
 // Keeps `git clean -fd` from deleting the default folder. A .gitignore that's there is left alone.
 pub fn Archive.hide_from_git(self) {
   claim before io.save_new(path, text, _) {
-    @is_default and path == ignore_path(@folder) and text == "*\n".bytes
+    @folder.is_default and path == ignore_path(@folder) and text == "*\n".bytes
   }
 
-  claim if succeeds and @is_default {
+  claim if succeeds and @folder.is_default {
     io.exists(ignore_path(@folder)) returned true or io.save_new returned _
   }
 
   // Looking first needs no room on the disk.
-  if @is_default and not io.exists(ignore_path(@folder)) {
+  if @folder.is_default and not io.exists(ignore_path(@folder)) {
     io.save_new(ignore_path(@folder), "*\n")
   }
 }
@@ -62,7 +68,7 @@ pub fn Archive.history(self, change_name: Str) -> History {
 pub data Snapshot { history: History, to_resend: Outgoing? }
 
 // Creates and changes nothing.
-pub fn peek(folder: Path, change_name: Str) -> Snapshot {
+pub fn peek(folder: Folder, change_name: Str) -> Snapshot {
   file = io.open(mbox_path(folder)) catch io.Error { reason: :missing, .. } {
     return look(none, folder, change_name)
   }
@@ -72,7 +78,7 @@ pub fn peek(folder: Path, change_name: Str) -> Snapshot {
 }
 
 // `file` is none if there's no sent.mbox, which only a dry run can find.
-fn look(file: read io.File?, folder: Path, change_name: Str) -> Snapshot {
+fn look(file: read io.File?, folder: Folder, change_name: Str) -> Snapshot {
   pending = read_pending(folder)
   size = file?.size() else 0
   held = pending
@@ -91,7 +97,7 @@ fn look(file: read io.File?, folder: Path, change_name: Str) -> Snapshot {
   }
 }
 
-fn read_pending(folder: Path) -> Pending? {
+fn read_pending(folder: Folder) -> Pending? {
   path = pending_path(folder)
   saved = io.read(path) catch io.Error { reason: :missing, .. } { return none }
   json.decode_saved<Pending>(saved) catch e { fail Damaged { file: path.display(), reason: "{e}" } }
