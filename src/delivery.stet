@@ -51,6 +51,9 @@ spec fn was_stopped() -> Bool {
   any send_letter failed e { e is not SendError { problem: :refused, .. } }
 }
 
+// How a run's letters have fared so far. Once it's stopped, no more are tried.
+type Outcome = all_sent | some_refused | stopped
+
 // Returns whether they were all sent. It never fails, so that every letter gets its report.
 pub fn send_letters(
   relay: Relay,
@@ -86,29 +89,17 @@ pub fn send_letters(
   // Nothing is sent, not even a held message, while git could clean its record away.
   claim before finish_earlier_run(_, _) { Archive.hide_from_git returned _ }
 
-  var can_go_on = true
-  archive.hide_from_git() catch e {
-    warn("{e.unquoted()}")
-    can_go_on = false
-  }
-
-  can_go_on = can_go_on
-    and (finish_earlier_run(relay, edit archive) catch e {
-      warn("an earlier run's message: {e}")
-      false
-    })
-
-  var is_complete = can_go_on
+  var outcome = if get_ready(relay, edit archive) { Outcome.all_sent } else { Outcome.stopped }
   for at, letter in letters {
-    invariant can_go_on == (finish_earlier_run returned true and not was_stopped())
-    invariant if can_go_on { send_letter.calls.size == at }
-    invariant if is_complete {
-      can_go_on and every done in letters[..at] { was_sent(done) }
+    invariant (outcome is not :stopped) == (finish_earlier_run returned true and not was_stopped())
+    invariant if outcome is not :stopped { send_letter.calls.size == at }
+    invariant if outcome is :all_sent {
+      every done in letters[..at] { was_sent(done) }
     }
 
     invariant report_sent.calls.size + report_failed.calls.size == at
 
-    if not can_go_on {
+    if outcome is :stopped {
       report_failed(letter, "not tried")
       continue
     }
@@ -120,15 +111,29 @@ pub fn send_letters(
       }
 
       // One reviewer's bad address doesn't hold up the others.
-      can_go_on = e is SendError { problem: :refused, .. }
-      is_complete = false
+      outcome = if e is SendError { problem: :refused, .. } { :some_refused } else { :stopped }
       continue
     }
 
     report_sent(letter)
   }
 
-  is_complete
+  outcome is :all_sent
+}
+
+// Does what has to come before any new message. If it can't, it says why and returns false.
+fn get_ready(relay: Relay, edit archive: Archive) -> Bool {
+  proved require archive.is_untouched()
+
+  archive.hide_from_git() catch e {
+    warn("{e.unquoted()}")
+    return false
+  }
+
+  finish_earlier_run(relay, edit archive) catch e {
+    warn("an earlier run's message: {e}")
+    false
+  }
 }
 
 fn send_letter(relay: Relay, edit archive: Archive, change: Change, letter: Letter) {
