@@ -8,6 +8,9 @@ import tls
 
 const reply_timeout = 1m
 
+// For writing all of a message but its end, which may be large.
+const body_timeout = 10m
+
 // The relay already has the message by then, so it gets the ten minutes that RFC 5321 advises.
 const confirmation_timeout = 10m
 
@@ -49,27 +52,27 @@ pub fn Relay.begin(self, sender: smtp.Address, to: smtp.Address) -> Transfer {
   client = smtp.Client.new("[127.0.0.1]", sender, [to], options)
     else panic("the host name is valid, and there's a recipient")
   var transfer = Transfer { connection, client }
-  step = transfer.negotiate(self, options.implicit_tls) catch e {
-    // Hanging up on an envelope refuses that message alone. With pipelining, the relay may have
-    // said why in a reply that the client hasn't acted on yet.
-    is_refusal = transfer.client.has_sent_mail_command and e.cause is not :timed_out
-    problem: Problem = if is_refusal { :refused } else { :unavailable }
-    has_answer = is_refusal and transfer.client.code >= 400
-    reason = if has_answer { transfer.explain(:refused) } else { "{e.detail()}" }
-    fail SendError { problem, reason }
-  }
+  transfer.negotiate(self, options.implicit_tls) catch e {
+    // Turning an envelope down, or hanging up on it, refuses that message alone. An earlier failure
+    // or a silent relay would be the same for any message.
+    has_timed_out = e is error.Error(lost) and lost.cause is :timed_out
+    is_refusal = transfer.client.has_sent_mail_command and not has_timed_out
+    reason = match e {
+      smtp.Failure(failure) => transfer.explain(failure)
+      // With pipelining, the relay may have said why in a reply that the client hasn't acted on.
+      error.Error(_) if is_refusal and transfer.client.code >= 400 => transfer.explain(:refused)
+      error.Error(lost) => "{lost.detail()}"
+    }
 
-  if step is :failed(failure) {
-    // A refusal before the envelope would be the same for any message.
-    problem: Problem = if transfer.client.has_sent_mail_command { :refused } else { :unavailable }
-    fail SendError { problem, reason: transfer.explain(failure) }
+    fail SendError { problem: if is_refusal { :refused } else { :unavailable }, reason }
   }
 
   transfer
 }
 
-// Secures the connection, signs in and gives the envelope. Returns `send_body` or a failure.
-fn Transfer.negotiate(edit self, relay: Relay, is_tls_implicit: Bool) -> smtp.Step {
+// Secures the connection, signs in and gives the envelope. Returns once the relay asks for the
+// text.
+fn Transfer.negotiate(edit self, relay: Relay, is_tls_implicit: Bool) {
   if is_tls_implicit { @secure(relay.address.host) }
   var out = List<u8>()
   loop {
@@ -83,7 +86,8 @@ fn Transfer.negotiate(edit self, relay: Relay, is_tls_implicit: Bool) -> smtp.St
       step = @client.sign_in(login.user, login.password.expose(), edit out)
     }
 
-    if step is not :need_input { return step }
+    if step is :failed(failure) { fail failure }
+    if step is not :need_input { return }
   }
 }
 
@@ -139,7 +143,7 @@ pub fn Transfer.finish(take self, message: Str) {
 // Writes all of a message but its end, and returns whether the relay is still waiting for more. A
 // write only fills this machine's buffers, which can hold megabytes, so it also waits for those.
 fn Transfer.send_body(self, body: [u8]) -> Bool {
-  tasks.limit_waits(confirmation_timeout, () => {
+  tasks.limit_waits(body_timeout, () => {
     @connection.add(body) catch _ { return false }
     while net.read_would_block(@connection) {
       if Net.unacked_bytes(@connection) <= max_packet_bytes { return true }
