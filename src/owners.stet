@@ -1,9 +1,8 @@
 // The owners file, which says who reviews each path.
 import glob
 import smtp
-import system
-import ./byte_pattern { BytePattern }
 import ./changed_files { FilePath }
+import ./pattern { Pattern }
 
 // A reviewer's address. It's in lower case, so that two spellings are one reviewer with one thread.
 pub type Reviewer = distinct Text where is_reviewer(it)
@@ -19,26 +18,7 @@ pub fn Reviewer.address(self) -> smtp.Address {
 }
 
 // One line of the file. With no reviewers, it leaves its paths unowned.
-// `by_bytes` is the same pattern, if it could tell an escape in a path from the byte that it stands
-// for.
-pub type Rule {
-  pattern: glob.Gitignore,
-  by_bytes: BytePattern?,
-  pub readonly reviewers: List<Reviewer>,
-}
-
-// In a path, each byte that isn't UTF-8 is escaped as a character of four bytes, starting with
-// this.
-const escape_start: u8 = 0xf4
-
-// A pattern matches a path if it names the file itself, or any folder above it.
-pub fn Rule.matches(self, path: Str) -> Bool {
-  if @by_bytes is some(pattern) and path.bytes.has(escape_start) {
-    return pattern.matches(system.raw_name_bytes(path))
-  }
-
-  @pattern.ignores(path, false)
-}
+pub type Rule { pub readonly pattern: Pattern, pub readonly reviewers: List<Reviewer> }
 
 pub type Problem = bad_pattern(Text) | impossible_path(Text) | bare_at(Text) | bad_address(Text)
 pub data InvalidLine { line_number: Int, problem: Problem }
@@ -70,7 +50,7 @@ pub fn parse(text: Str) -> List<Rule> {
   claim if succeeds { not result.is_empty() }
 
   var rules = List<Rule>()
-  for index, line in text.trim_prefix("\u{feff}").lines() {
+  for index, line in without_byte_order_mark(text).lines() {
     content = line.trim_start()
     if content.is_empty() or content.starts_with("#") { continue }
     rule = parse_rule(content) catch problem {
@@ -91,7 +71,7 @@ fn parse_rule(line: Str) -> Rule {
   // An address that has strayed from its place can't be told from a name such as logo@2x.png.
   if find_unescaped(pattern, byte => byte == '@') is not none { fail Problem.bare_at(pattern) }
 
-  // parse_gitignore would take a malformed pattern as one that matches nothing.
+  // A malformed pattern would otherwise match nothing, with no warning.
   if glob.GitPattern.parse(pattern) is none { fail Problem.bad_pattern(pattern) }
   if not is_spelled_as_path(pattern) { fail Problem.impossible_path(pattern) }
 
@@ -101,11 +81,12 @@ fn parse_rule(line: Str) -> Rule {
     reviewers.push_unique(Reviewer.parse(word) else fail Problem.bad_address(word))
   }
 
-  // parse_gitignore drops a byte-order mark at the start, which suits two files that were joined.
-  counts_bytes = pattern.bytes.any(byte => byte is '?' | '[' or byte == escape_start)
-  by_bytes = if counts_bytes { BytePattern.parse(pattern.trim_prefix("\u{feff}")) } else { none }
-  Rule { pattern: glob.parse_gitignore(pattern), by_bytes, reviewers }
+  Rule { pattern: Pattern.parse(without_byte_order_mark(pattern)), reviewers }
 }
+
+// An editor may put a mark at the start of the file. Joining two such files leaves one at the start
+// of a later pattern, so it's dropped there too.
+fn without_byte_order_mark(text: Str) -> Str { text.trim_prefix("\u{feff}") }
 
 // Files are matched by their one spelling, so a pattern such as ./db/ or db//a would never match.
 // A slash at either end only says how to match, and escaping a dot or a slash changes nothing.
@@ -125,16 +106,18 @@ fn find_unescaped(text: Str, is_wanted: fn(u8) -> Bool) -> Size? {
   none
 }
 
+// These two are opaque because the proof of `planning.plan` only needs to know which rule matched.
+// If it looks into how a pattern matches, its search takes too long.
 pub spec fn is_last_match(rules: [Rule], at: Int, path: Str) -> Bool {
   opaque
   0 <= at < rules.size
-    and rules[at].matches(path)
-    and every later in at + 1..rules.size { not rules[later].matches(path) }
+    and rules[at].pattern.matches(path)
+    and every later in at + 1..rules.size { not rules[later].pattern.matches(path) }
 }
 
 spec fn has_no_match(rules: [Rule], path: Str) -> Bool {
   opaque
-  every rule in rules { not rule.matches(path) }
+  every rule in rules { not rule.pattern.matches(path) }
 }
 
 // Returns the reviewers that the last matching pattern names.
@@ -145,6 +128,6 @@ pub fn owners_of(rules: [Rule], path: Str) -> List<Reviewer> {
 
   claim if has_no_match(rules, path) { result.is_empty() }
 
-  last = rules.last_where(rule => rule.matches(path)) else return []
+  last = rules.last_where(rule => rule.pattern.matches(path)) else return []
   last.reviewers
 }

@@ -1,3 +1,5 @@
+import system
+
 fn owners(text: Str, path: Str) -> Text {
   owners_of(parse(text), path).map(reviewer => Text(reviewer)).join(" ")
 }

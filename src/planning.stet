@@ -124,6 +124,10 @@ pub fn plan(rules: [Rule], paths: [FilePath], history: [Sent], author: Reviewer?
   files = paths.map(path => RoutedFile { path, owners: owners_of(rules, Text(path)) })
   reviewers = active_reviewers(files, history)
   letters = reviewers.map(reviewer => letter_for(reviewer, files, history))
+
+  // The claims are about `paths`, and the code works on `files` and `reviewers`. These steps link
+  // them: each file is its path with that path's owners, no two have the same path, and each
+  // reviewer has a letter. They shorten the search for the proof that no file slips through.
   prove every at, path in paths {
     files[at].path == path and files[at].owners == owners_of(rules, Text(path))
   }

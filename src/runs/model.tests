@@ -440,7 +440,7 @@ test "every short pattern matches the files that the model says" {
   for parts in short_lists(all_parts).filter_map(list => Parts.of(list)) {
     pattern = Pattern { parts, is_anchored, is_for_folders }
     rule = owners.parse(pattern.written())[0]
-    expect (pattern.written(), files.filter(file => rule.matches(path_of(file))))
+    expect (pattern.written(), files.filter(file => rule.pattern.matches(path_of(file))))
       == (pattern.written(), files.filter(file => pattern.matches(file)))
   }
 }
