@@ -122,6 +122,8 @@ fn prepare(given: Inputs, history: History) -> List<Letter> {
       and report_unowned(planned.unowned) called
   }
 
+  claim if fails { report_unowned never called }
+
   plan = planning.plan(given.rules, given.paths, history.sent, given.change.author.as_reviewer())
   letters = with_shares(plan.letters, given.diff, history) catch e {
     fail InvalidInput { message: "{e}" }
@@ -161,6 +163,7 @@ fn send(relay: Relay, given: Inputs) -> Bool {
   }
 
   claim if succeeds { result == send_letters returned true }
+  claim if fails { report_unowned never called and send_letters never called }
 
   var archive = Archive.open(given.folder) catch e { fail InvalidInput { message: "{e}" } }
   history = archive.history(given.change.name) catch e { fail InvalidInput { message: "{e}" } }

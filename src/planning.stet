@@ -127,7 +127,7 @@ pub fn plan(rules: [Rule], paths: [FilePath], history: [Sent], author: Reviewer?
 
   // The claims are about `paths`, and the code works on `files` and `reviewers`. These steps link
   // them: each file is its path with that path's owners, no two have the same path, and each
-  // reviewer has a letter. They shorten the search for the proof that no file slips through.
+  // reviewer has a letter. They only make the search for a proof shorter.
   prove every at, path in paths {
     files[at].path == path and files[at].owners == owners_of(rules, Text(path))
   }
